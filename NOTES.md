@@ -1,0 +1,16 @@
+# Notes
+
+## Open questions about the spec
+- **When do beats score?** The spec doesn't say. In one 60-beat cycle every three steps from different loops meet exactly once, so if only the finished choir scored, it wouldn't matter which step a note took. So the pedal runs during play, five beats after each turn, and the finished choir then sings one whole cycle. All 120 beats score.
+- **Who are the two rivals?** Taken to be one person and the computer.
+- **Is the "printed score" music or points?** Taken to be both: sheet music on standard output, with each beat's points under it.
+
+## Rules that must always hold
+1. Once I record a note, it sounds every time its loop comes round to it, and on no other beat.
+2. Nobody can erase or replace a recorded note.
+3. A beat scores for at most one singer: the owner of the newest of three sounding notes that form a listed chord.
+4. Points that I've won are never taken away.
+5. We take turns, and each plays only cards from their own hand. A refused move costs nothing.
+6. The computer values a note over the whole combined cycle, and not just the next few beats.
+
+## Other rules
