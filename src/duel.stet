@@ -1,0 +1,112 @@
+// A game in progress: the pedal, the hands and whose turn it is.
+import random
+import ./music { Note }
+import ./pedal { Pedal, Recording, Singer, Slot, bar_beats, cycle_beats, slot_count }
+import ./scoring { award_on, points_until }
+
+const copies_per_note = 3
+
+// One more than a singer plays, so that even the last turn has a card to spare.
+const hand_size = 7
+
+// After the last turn's bar, the finished choir sings one whole cycle.
+pub const finale_start = slot_count * bar_beats
+pub const song_beats = finale_start + cycle_beats
+
+pub type Hand { counts: [Size; 7] }
+
+pub fn Hand.new(cards: [Note]) -> Hand {
+  var hand = Hand { counts: [0; 7] }
+  for note in cards { hand.counts[Int(note)] += 1 }
+  hand
+}
+
+pub fn Hand.count(self, note: Note) -> Size { @counts[Int(note)] }
+
+pub data Move { note: Note, slot: Slot }
+
+pub type Refusal = song_over | not_in_hand | slot_taken
+
+pub type Duel { pub readonly pedal: Pedal, pub readonly turn: Singer, hands: [Hand; 2] }
+
+pub fn Duel.new(player: [Note], rival: [Note], first: Singer) -> Duel {
+  Duel { pedal: Pedal(), turn: first, hands: [Hand(player), Hand(rival)] }
+}
+
+pub fn Duel.deal(seed: Int, first: Singer) -> Duel {
+  var deck = Note.all.flat_map(note => List.filled(copies_per_note, note))
+  var rng = random.new(seed)
+  rng.shuffle(edit deck)
+  Duel(deck[..hand_size], deck[hand_size..2 * hand_size], first)
+}
+
+pub fn Duel.hand(self, singer: Singer) -> Hand { @hands[Int(singer)] }
+
+pub fn Duel.is_over(self) -> Bool { @pedal.is_full() }
+
+// What a singer has won on the beats played so far. Once the duel is over, those include the
+// finale.
+pub fn Duel.points(self, singer: Singer) -> Int {
+  points_until(@pedal, singer, if @is_over() { song_beats } else { @pedal.now() })
+}
+
+// What a singer will have at the end of the song, from the notes recorded so far.
+pub fn Duel.secured(self, singer: Singer) -> Int { points_until(@pedal, singer, song_beats) }
+
+pub fn Duel.refusal(self, move: Move) -> Refusal? {
+  if @is_over() { return :song_over }
+  if @hand(@turn).count(move.note) == 0 { return :not_in_hand }
+  if @pedal.at(move.slot) is not none { return :slot_taken }
+  none
+}
+
+pub fn Duel.moves(self) -> List<Move> {
+  held = Note.all.filter(note => @hand(@turn).count(note) > 0)
+  @pedal.free_slots().flat_map(slot => held.map(note => Move { note, slot }))
+}
+
+pub fn Duel.play(edit self, move: Move) {
+  claim succeeds
+    == (not (old self).is_over()
+      and (old self).hand(old @turn).count(move.note) > 0
+      and (old @pedal).at(move.slot) is none)
+  claim if fails { identical(self, old self) }
+  claim if succeeds { @turn != old @turn }
+  claim if succeeds {
+    @pedal.at(move.slot)
+      == Recording { note: move.note, singer: old @turn, recorded_at: (old @pedal).now() }
+  }
+
+  claim every slot: Slot {
+    if slot != move.slot { @pedal.at(slot) == (old @pedal).at(slot) }
+  }
+
+  // Only the card that was played leaves a hand.
+  claim if succeeds {
+    every singer: Singer {
+      every note: Note {
+        (old self).hand(singer).count(note) - @hand(singer).count(note)
+          == if singer == old @turn and note == move.note { 1 } else { 0 }
+      }
+    }
+  }
+
+  // A move neither rewrites the past, nor takes away a chord that's still to come.
+  claim every beat: Size {
+    if beat < (old @pedal).now() or award_on(old @pedal, beat) is not none {
+      award_on(@pedal, beat) == award_on(old @pedal, beat)
+    }
+  }
+
+  if @refusal(move) is some(reason) { fail reason }
+  @hands[Int(@turn)].counts[Int(move.note)] -= 1
+  @pedal.record(move.slot, move.note, @turn)
+  @turn = @turn.other()
+}
+
+// The duel as it would be after a legal move.
+pub fn Duel.after(self, move: Move) -> Duel {
+  var next = self
+  next.play(move) catch _ { panic("only legal moves are tried") }
+  next
+}
