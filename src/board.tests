@@ -1,0 +1,28 @@
+import ./games { opening, placing, random_duel }
+
+test "the board shows the loops, how they'll slide, and both hands" {
+  duel = opening().after(placing(:g, :five, 2)).after(placing(:a, :five, 4))
+  expect board(duel) == """
+    === Turn 5 of 12 ===
+    step     1   2   3   4   5          Chords, in any order
+    3-loop  [C]  .   .                  3 points  C=CEG   F=FAC   G=GBD
+    4-loop  (E)  .   .   .              2 points Dm=DFA  Em=EGB  Am=ACE
+    5-loop   .   .  [G]  .  (A)         1 point  B°=BDF
+
+    Coming up (a number is a free step):
+    beat    21  22  23  24  25  26  27  28  29  30  31  32  33  34  35
+    3-loop   3  [C]  2   3  [C]  2   3  [C]  2   3  [C]  2   3  [C]  2
+    4-loop  (E)  2   3   4  (E)  2   3   4  (E)  2   3   4  (E)  2   3
+    5-loop   1   2  [G]  4  (A)  1   2  [G]  4  (A)  1   2  [G]  4  (A)
+    chord    .   .   .   .  Am   .   .   .   .   .   .   .   .   .   .
+
+    You     [C D F G A]       3 points, 3 more to come
+    Echo    (D E F B B)       0 points, 4 more to come
+    """
+}
+
+test "the board fits 80 columns" (seed: Int) {
+  for turns in 0..12 {
+    expect board(random_duel(seed, turns)).lines().all(line => line.char_count() <= 80)
+  }
+}
