@@ -1,6 +1,5 @@
 import random
 import ./games { opening, placing, random_duel }
-import ./pedal { Singer }
 
 test "a note is valued for chords that are most of a cycle away" {
   // C and E meet on every twelfth beat, and it's now beat 10. The five-beat loop's first step joins

@@ -1,0 +1,18 @@
+import ./games { placing }
+
+expect parse("  g\t5   5 ") == :record(placing(:g, :five, 4))
+expect parse("") == :board
+expect parse("QUIT") == :quit
+expect parse("E 4") fails :unknown
+expect parse("E 4 2 1") fails :unknown
+expect parse("H 4 2") fails :no_such_note
+expect parse("E 6 2") fails :no_such_loop
+
+test "a step has to be in its loop" {
+  step = each("0", "4", "-1", "x", "-9223372036854775808", "99999999999999999999")
+  expect parse("E 3 {step}") fails :no_such_step
+}
+
+test "every move can be typed" (move: Move) {
+  expect parse("{move.note.letter} {move.slot.track.length} {move.slot.step + 1}") == :record(move)
+}

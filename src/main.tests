@@ -1,0 +1,36 @@
+import server/scenarios { becomes_true, run_command, start_command }
+
+fn with_game(scene: fn()) { scenarios.run(main, autostart: false, scene) }
+
+test "the printed seed repeats the game" with scenarios {
+  with_game(() => {
+    first = run_command("")
+    seed = first.stdout.words().get(6) else panic("there's no title")
+    expect run_command("--seed {seed.trim_suffix(",")}") == first
+  })
+}
+
+test "Echo goes first unless the player leads" with scenarios {
+  with_game(() => {
+    expect run_command("--seed 1").stdout.contains("=== Turn 2 of 12 ===")
+    expect run_command("--seed 1 --lead").stdout.contains("=== Turn 1 of 12 ===")
+  })
+}
+
+test "a wrong option exits with 2" with scenarios {
+  with_game(() => {
+    expect run_command("--level virtuoso").exit_code == 2
+    expect run_command("--seed x").exit_code == 2
+  })
+}
+
+test "each line is answered as it arrives, and the end of the input quits" with scenarios {
+  with_game(() => {
+    game = start_command("--seed 1")
+    game.type_bytes([0xff, '\n'])
+    expect becomes_true(1s, () => game.stdout().contains("or type help."))
+    game.close_input()
+    expect game.wait_for_exit(1s) == 0
+    expect game.stdout().ends_with("You leave the song unfinished.\n")
+  })
+}

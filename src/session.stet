@@ -1,0 +1,84 @@
+// The conversation with the player: a line goes in, and some lines come out.
+import ./board { board }
+import ./commands { Command, Mistake }
+import ./duel { Duel, Move, Refusal }
+import ./playback
+import ./rival { Level }
+
+const rules = """
+  You and Echo take turns recording note cards into loops of 3, 4 and 5 beats.
+  A note returns each time its loop comes round, forever, so the loops slide
+  against one another. Whenever the three notes on a beat make a listed chord,
+  whoever recorded the newest of them scores, no matter who owns the other two.
+
+  The pedal plays 5 beats after each turn. When all 12 steps are filled, the
+  choir sings a finale of 60 beats, in which every alignment is heard once.
+  So a chord that you time to sound before the finale scores twice.
+
+    E 4 2       record your E in the 4-loop, on step 2
+    board       show the loops again: [E] is yours, and (E) is Echo's
+    help, quit
+  """
+
+table explain(refusal: Refusal) -> Str {
+  :song_over   => "The song is over."
+  :not_in_hand => "That note isn't in your hand."
+  :slot_taken  => "That step already has a note, and notes are never erased."
+}
+
+pub type Session { duel: Duel, level: Level, has_quit: Bool = false }
+
+pub fn Session.new(take duel: Duel, level: Level) -> Session { Session { duel, level } }
+
+pub fn Session.is_finished(self) -> Bool { @has_quit or @duel.is_over() }
+
+pub fn Session.start(edit self) -> Text { "{rules}\n\n{@advance()}" }
+
+pub fn Session.respond(edit self, line: Str) -> Text {
+  @run(commands.parse(line)) catch e {
+    match e {
+      Mistake(mistake) => mistake.message
+      Refusal(refusal) => explain(refusal)
+    }
+  }
+}
+
+pub fn Session.quit(edit self) -> Text {
+  @has_quit = true
+  "You leave the song unfinished."
+}
+
+fn Session.run(edit self, command: Command) -> Text {
+  match command {
+    :record(move) => {
+      report = @play(move)
+      "{report}\n\n{@advance()}"
+    }
+    :board => board(@duel)
+    :help => rules
+    :quit => @quit()
+  }
+}
+
+fn Session.play(edit self, move: Move) -> Text {
+  before = @duel
+  @duel.play(move)
+  playback.turn_report(before, move)
+}
+
+// Lets Echo move if it's Echo's turn, and then shows the board or the ending.
+fn Session.advance(edit self) -> Text {
+  var report = ""
+  if @duel.turn == :rival and rival.best_move(@duel, @level.depth) is some(move) {
+    report = playback.turn_report(@duel, move) + "\n\n"
+    @duel = @duel.after(move)
+  }
+
+  report + if @duel.is_over() { ending(@duel) } else { board(@duel) }
+}
+
+fn ending(duel: Duel) -> Text {
+  [playback.finale(duel.pedal), playback.verdict(duel.points(:player), duel.points(:rival))].join(
+    "\n\n"
+  )
+}
