@@ -4,6 +4,7 @@ import ./commands { Command, Mistake }
 import ./duel { Duel, Move, Refusal }
 import ./playback
 import ./rival { Level }
+import ./sheet { sheet }
 
 const rules = """
   You and Echo take turns recording note cards into loops of 3, 4 and 5 beats.
@@ -78,7 +79,9 @@ fn Session.advance(edit self) -> Text {
 }
 
 fn ending(duel: Duel) -> Text {
-  [playback.finale(duel.pedal), playback.verdict(duel.points(:player), duel.points(:rival))].join(
-    "\n\n"
-  )
+  [
+    playback.finale(duel.pedal),
+    sheet(duel.pedal),
+    playback.verdict(duel.points(:player), duel.points(:rival)),
+  ].join("\n\n")
 }

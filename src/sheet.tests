@@ -1,0 +1,34 @@
+import ./games { random_duel }
+import ./pedal { Slot }
+
+// Reads the page as a singer would, by finding each beat's number and looking down its column.
+test "the staff, the parts and the points all show what was recorded" (seed: Int) {
+  pedal = random_duel(seed, 12).pedal
+  lines = sheet(pedal).lines().map(line => line.pad_end(80).char_list())
+  expect lines.size == 2 + 4 * 17
+  expect lines.all(line => line.size == 80)
+  for beat in 60..120 {
+    top = 3 + (beat - 60) / 15 * 17
+    left = 8 + beat % 15 * 4 + beat % 15 / 5
+    column = lines[top..top + 16].map(line => "{line[left]}{line[left + 1]}{line[left + 2]}")
+    expect column[0].trim() == "{beat + 1}"
+
+    sung = Track.all.filter_map(track => pedal.at(Slot { track, step: beat % track.length }))
+    for at, letter in ["", "", "D", "C", "B", "A", "G", "F", "E"] {
+      owners = Set.of(sung.filter(held => held.note.letter == letter).map(held => held.singer))
+      head = match owners.keys() {
+        [] => if at % 2 == 0 { "-" } else { " " }
+        [:player] => "O"
+        [:rival] => "X"
+        else => "*"
+      }
+
+      expect column[2 + at][1..2] == head
+    }
+
+    expect column[11..14] == sung.map(card)
+    expect column[1].trim() == (award_on(pedal, beat)?.chord.symbol else "")
+    expect (column[14].trim().to_int() else 0) == points_on(pedal, :player, beat)
+    expect (column[15].trim().to_int() else 0) == points_on(pedal, :rival, beat)
+  }
+}
