@@ -1,8 +1,9 @@
 // What the player sees before choosing a move.
-import ./duel { Duel }
+import ./duel { Duel, Move }
 import ./grid { card, loop_name, name_of, page, row }
 import ./music { Chord, Note }
 import ./pedal { Pedal, Singer, Slot, Track, bar_beats, slot_count }
+import ./rival { worth }
 import ./scoring { award_on }
 
 const preview_beats = 15
@@ -11,7 +12,10 @@ const chord_list_column = 36
 pub fn board(duel: Duel) -> Text {
   var lines: List<Text> = ["=== Turn {duel.pedal.now() / bar_beats + 1} of {slot_count} ==="]
   chords = chord_list()
-  for at, line in loops(duel.pedal) { lines.push(line.pad_end(chord_list_column) + chords[at]) }
+  for at, line in loops(duel.pedal, _ => ".") {
+    lines.push(line.pad_end(chord_list_column) + chords[at])
+  }
+
   lines.push("")
   lines.push("Coming up (a number is a free step):")
   lines.append(preview(duel.pedal))
@@ -20,7 +24,14 @@ pub fn board(duel: Duel) -> Text {
   page(lines)
 }
 
-pub fn chord_list() -> List<Text> {
+// What a card in the mover's hand would win on each free step.
+pub fn forecast(duel: Duel, note: Note) -> Text {
+  var lines: List<Text> = ["By the end of the song, your {note.letter} would win:"]
+  lines.append(loops(duel.pedal, slot => "{worth(duel, Move { note, slot })}"))
+  page(lines)
+}
+
+fn chord_list() -> List<Text> {
   var lines: List<Text> = ["Chords, in any order"]
   for points, chords in Chord.all.group_by(chord => chord.points) {
     spellings = chords.map(
@@ -32,11 +43,12 @@ pub fn chord_list() -> List<Text> {
   lines
 }
 
-fn loops(pedal: Pedal) -> List<Text> {
+fn loops(pedal: Pedal, free_text: fn(Slot) -> Text) -> List<Text> {
   var lines: List<Text> = [row("step", 0, Track.five.length, step => "{step + 1}")]
   for track in Track.all {
     lines.push(row(loop_name(track), 0, track.length, step => {
-      if pedal.at(Slot { track, step }) is some(held) { card(held) } else { "." }
+      slot = Slot { track, step }
+      if pedal.at(slot) is some(held) { card(held) } else { free_text(slot) }
     }))
   }
 

@@ -26,3 +26,13 @@ test "the board fits 80 columns" (seed: Int) {
     expect board(random_duel(seed, turns)).lines().all(line => line.char_count() <= 80)
   }
 }
+
+test "a forecast has a card's worth on each free step" {
+  expect forecast(opening(), :g) == """
+    By the end of the song, your G would win:
+    step     1   2   3   4   5
+    3-loop  [C]  0   0
+    4-loop  (E)  0   0   0
+    5-loop   3   6   6   6   6
+    """
+}

@@ -3,10 +3,11 @@ import ./duel { Move }
 import ./music { Note }
 import ./pedal { Slot, Track }
 
-pub type Command = record(Move) | board | help | quit
+pub type Command = record(Move) | forecast(Note) | hint | board | help | quit
 
 pub table Mistake | message: Str {
   unknown         | "Type a note, a loop and a step, as in E 4 2, or type help."
+  try_what        | "Type try and one note, as in try E."
   no_such_note    | "The notes are C, D, E, F, G, A and B."
   no_such_loop    | "The loops are 3, 4 and 5."
   no_such_step    | "A loop's steps go from 1 up to its length."
@@ -17,6 +18,9 @@ pub fn parse(line: Str) -> Command {
   words = lowered.words().list()
   match words {
     [] | ["board"] => :board
+    ["try", letter] => :forecast(parse_note(letter))
+    ["try", ..] => fail Mistake.try_what
+    ["hint"] => :hint
     ["help"] | ["?"] => :help
     ["quit"] | ["q"] => :quit
     else => :record(parse_move(words))
@@ -25,10 +29,12 @@ pub fn parse(line: Str) -> Command {
 
 fn parse_move(words: [Str]) -> Move {
   [letter, length, position] = words else fail Mistake.unknown
-  note = Note.from_name(letter) else fail Mistake.no_such_note
+  note = parse_note(letter)
   track = Track.all.first_where(candidate => length.to_int() == candidate.length)
     else fail Mistake.no_such_loop
   step = position.to_int() else fail Mistake.no_such_step
   if step < 1 or step > track.length { fail Mistake.no_such_step }
   Move { note, slot: Slot { track, step: step - 1 } }
 }
+
+fn parse_note(letter: Str) -> Note { Note.from_name(letter) else fail Mistake.no_such_note }

@@ -3,6 +3,8 @@ import ./games { placing }
 expect parse("  g\t5   5 ") == :record(placing(:g, :five, 4))
 expect parse("") == :board
 expect parse("QUIT") == :quit
+expect parse("Try A") == :forecast(:a)
+expect parse("try E 4") fails :try_what
 expect parse("E 4") fails :unknown
 expect parse("E 4 2 1") fails :unknown
 expect parse("H 4 2") fails :no_such_note

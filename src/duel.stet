@@ -53,9 +53,14 @@ pub fn Duel.points(self, singer: Singer) -> Int {
 // What a singer will have at the end of the song, from the notes recorded so far.
 pub fn Duel.secured(self, singer: Singer) -> Int { points_until(@pedal, singer, song_beats) }
 
-pub fn Duel.refusal(self, move: Move) -> Refusal? {
+pub fn Duel.card_refusal(self, note: Note) -> Refusal? {
   if @is_over() { return :song_over }
-  if @hand(@turn).count(move.note) == 0 { return :not_in_hand }
+  if @hand(@turn).count(note) == 0 { return :not_in_hand }
+  none
+}
+
+fn Duel.refusal(self, move: Move) -> Refusal? {
+  if @card_refusal(move.note) is some(reason) { return reason }
   if @pedal.at(move.slot) is not none { return :slot_taken }
   none
 }

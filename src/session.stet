@@ -1,5 +1,5 @@
 // The conversation with the player: a line goes in, and some lines come out.
-import ./board { board }
+import ./board { board, forecast }
 import ./commands { Command, Mistake }
 import ./duel { Duel, Move, Refusal }
 import ./playback
@@ -17,6 +17,8 @@ const rules = """
   So a chord that you time to sound before the finale scores twice.
 
     E 4 2       record your E in the 4-loop, on step 2
+    try E       see what your E would win on each free step
+    hint        ask what Echo would do in your place
     board       show the loops again: [E] is yours, and (E) is Echo's
     help, quit
   """
@@ -55,10 +57,21 @@ fn Session.run(edit self, command: Command) -> Text {
       report = @play(move)
       "{report}\n\n{@advance()}"
     }
+    :forecast(note) => {
+      if @duel.card_refusal(note) is some(reason) { fail reason }
+      forecast(@duel, note)
+    }
+    :hint => @hint()
     :board => board(@duel)
     :help => rules
     :quit => @quit()
   }
+}
+
+fn Session.hint(self) -> Text {
+  move = rival.best_move(@duel, @level.depth) else fail Refusal.song_over
+  typed = "{move.note.letter} {move.slot.track.length} {move.slot.step + 1}"
+  "Echo would play {typed}, for {rival.worth(@duel, move).with_noun("point", "points")}."
 }
 
 fn Session.play(edit self, move: Move) -> Text {

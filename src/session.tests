@@ -29,3 +29,11 @@ test "whatever is typed, the player never gets to play Echo's cards" (lines: Lis
     expect session.duel.turn == :player
   }
 }
+
+test "asking for advice doesn't cost the turn" {
+  var session = Session(opening(), :easy)
+  expect session.respond("hint") == "Echo would play G 5 2, for 6 points."
+  expect session.respond("try g") == forecast(opening(), :g)
+  expect session.respond("try b") == "That note isn't in your hand."
+  expect session == Session(opening(), :easy)
+}
