@@ -19,7 +19,8 @@ Options is cli.Cli { level as "--level" }
 fn main() -> u8 {
   options = cli.read<Options>("loop-duel") catch e { return cli.report(e) }
   seed = options.seed else Random.below(fresh_seeds)
-  var session = Session(Duel.deal(seed, if options.lead { :player } else { :rival }), options.level)
+  var session =
+    Session(Duel.deal(seed, if options.lead { :player } else { :rival }), options.level, seed)
   Console.print("DUEL ON A LOOP PEDAL (seed {seed}, {options.level.name})\n")
   Console.print(session.start())
 

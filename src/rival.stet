@@ -1,4 +1,5 @@
 // The computer's play: a minimax search over the open hands.
+import random
 import ./duel { Duel, Move, song_beats }
 import ./scoring { points_on }
 
@@ -44,21 +45,23 @@ data Choice { move: Move, margin: Int }
 const unbounded = 1_000_000
 
 // Returns none if the duel is over. Of two moves that are equally good, it prefers the one that
-// scores more itself, which makes for a livelier choir.
-pub fn best_move(duel: Duel, depth: Depth) -> Move? {
-  search(duel, depth, -unbounded, unbounded)?.move
+// scores more itself, which makes for a livelier choir. The seed settles the remaining ties.
+pub fn best_move(duel: Duel, depth: Depth, seed: Int) -> Move? {
+  var moves = duel.moves(), rng = random.stream(seed, duel.pedal.now())
+  rng.shuffle(edit moves)
+  search(duel, moves, depth, -unbounded, unbounded)?.move
 }
 
 // Negamax with alpha-beta pruning. The margin is exact if it's between `floor` and `ceiling`.
-fn search(duel: Duel, depth: Depth, floor: Int, ceiling: Int) -> Choice? {
-  var choices = duel.moves().map(move => Choice { move, margin: worth(duel, move) })
+fn search(duel: Duel, moves: [Move], depth: Depth, floor: Int, ceiling: Int) -> Choice? {
+  var choices = moves.map(move => Choice { move, margin: worth(duel, move) })
   choices.sort_by(choice => -choice.margin)
   if depth == 1 { return choices.first() }
 
   var best: Choice? = none, assured = floor
   for choice in choices {
-    reply =
-      search(duel.after(choice.move), depth - 1, choice.margin - ceiling, choice.margin - assured)
+    next = duel.after(choice.move)
+    reply = search(next, next.moves(), depth - 1, choice.margin - ceiling, choice.margin - assured)
     margin = choice.margin - (reply?.margin else 0)
     if margin > (best?.margin else -unbounded) { best = Choice { move: choice.move, margin } }
     assured = max(assured, margin)

@@ -8,10 +8,14 @@ test "a note is valued for chords that are most of a cycle away" {
   expect worth(opening(), placing(:g, :five, 3)) == 6
   expect worth(opening(), placing(:a, :five, 3)) == 4
   expect worth(opening(), placing(:d, :five, 3)) == 0
-  expect best_move(opening(), 1) == placing(:g, :five, 1)
 }
 
-expect best_move(random_duel(1, 12), 4) is none
+test "the seed chooses among the best moves, and no others" {
+  chosen = List.filled_by(50, seed => best_move(opening(), 1, seed) else panic("there's no move"))
+  expect Set.of(chosen) == Set.of([1, 2, 3, 4].map(step => placing(:g, :five, step)))
+}
+
+expect best_move(random_duel(1, 12), 4, 0) is none
 
 // Plain minimax, which recounts the whole song after each move.
 fn plain_margin(duel: Duel, move: Move, depth: Int) -> Int {
@@ -24,7 +28,7 @@ fn plain_margin(duel: Duel, move: Move, depth: Int) -> Int {
 test "pruning never loses the best move" {
   (turns, depth) = each((3, 1), (2, 2), (5, 2), (6, 3), (7, 4), (8, 12), (11, 4))
   duel = random_duel(each(0..8), turns)
-  chosen = best_move(duel, depth) else panic("there's no move")
+  chosen = best_move(duel, depth, 0) else panic("there's no move")
   expect duel.moves().map(move => plain_margin(duel, move, depth)).max()
     == plain_margin(duel, chosen, depth)
 }
@@ -35,7 +39,7 @@ fn computer_wins(seed: Int, level: Level, opponent: Level?) -> Bool {
   while not duel.is_over() {
     thinker: Level? = if duel.turn == :rival { level } else { opponent }
     move = if thinker is some(skill) {
-      best_move(duel, skill.depth)
+      best_move(duel, skill.depth, seed)
     } else {
       rng.choice(duel.moves())
     }

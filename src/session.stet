@@ -29,9 +29,11 @@ table explain(refusal: Refusal) -> Str {
   :slot_taken  => "That step already has a note, and notes are never erased."
 }
 
-pub type Session { duel: Duel, level: Level, has_quit: Bool = false }
+pub type Session { duel: Duel, level: Level, seed: Int, has_quit: Bool = false }
 
-pub fn Session.new(take duel: Duel, level: Level) -> Session { Session { duel, level } }
+pub fn Session.new(take duel: Duel, level: Level, seed: Int) -> Session {
+  Session { duel, level, seed }
+}
 
 pub fn Session.is_finished(self) -> Bool { @has_quit or @duel.is_over() }
 
@@ -69,7 +71,7 @@ fn Session.run(edit self, command: Command) -> Text {
 }
 
 fn Session.hint(self) -> Text {
-  move = rival.best_move(@duel, @level.depth) else fail Refusal.song_over
+  move = rival.best_move(@duel, @level.depth, @seed) else fail Refusal.song_over
   typed = "{move.note.letter} {move.slot.track.length} {move.slot.step + 1}"
   "Echo would play {typed}, for {rival.worth(@duel, move).with_noun("point", "points")}."
 }
@@ -83,7 +85,7 @@ fn Session.play(edit self, move: Move) -> Text {
 // Lets Echo move if it's Echo's turn, and then shows the board or the ending.
 fn Session.advance(edit self) -> Text {
   var report = ""
-  if @duel.turn == :rival and rival.best_move(@duel, @level.depth) is some(move) {
+  if @duel.turn == :rival and rival.best_move(@duel, @level.depth, @seed) is some(move) {
     report = playback.turn_report(@duel, move) + "\n\n"
     @duel = @duel.after(move)
   }
