@@ -1,0 +1,45 @@
+#!/usr/bin/env bash
+set -e
+set -o pipefail
+
+# Answers each prompt as it arrives, by asking for a hint and then playing it.
+follow_hints() {
+  local answer=hint line
+  while IFS= read -r line; do
+    printf '%s\n' "$line" >&3
+    if [[ $line =~ ^Echo\ would\ play\ ([^,]*), ]]; then
+      answer=${BASH_REMATCH[1]}
+    elif [[ $line == "Your move"* ]]; then
+      echo "$answer"
+      answer=hint
+    fi
+  done
+}
+
+# Adds up the points that were announced for a singer, beat by beat.
+announced() {
+  awk -v singer="$1" '$1 == "Beat" && $(NF - 1) == singer { sum += $NF } END { print sum + 0 }' game
+}
+
+mkfifo answers
+for level in easy normal hard; do
+  for lead in "" --lead; do
+    echo "a whole game: $level $lead"
+    timeout 30 "$PROGRAM" --seed 7 --level $level $lead <answers | follow_hints >answers 3>game
+    test "$(grep -c '^You recorded' game)" = 6
+    test "$(grep -c '^Echo recorded' game)" = 6
+    test -z "$(awk '$1 == "Beat" { print $2 }' game | sort | uniq -d)"
+    grep -q '^=== The finished choir' game
+    [[ $(tail -n 1 game) == "You $(announced You), Echo $(announced Echo). "* ]]
+  done
+done
+
+echo "a 10 MB line and 100,000 mistakes don't cost the turn"
+awk 'BEGIN {
+  for (i = 0; i < 5000000; i++) printf "x "
+  for (i = 0; i <= 100000; i++) print "la"
+  print "E 4 1"
+}' >noise
+timeout 30 "$PROGRAM" --seed 7 <noise >game
+test "$(grep -c 'or type help' game)" = 100001
+grep -q '^You recorded \[E\] on step 1 of the 4-loop' game
