@@ -14,3 +14,10 @@
 6. The computer values a note over the whole combined cycle, and not just the next few beats.
 
 ## Other rules
+- Hands are dealt from a deck with three cards of each of the seven notes. Nobody draws again.
+- A note can first sound in the bar that follows its own turn, and never counts for earlier beats.
+- Equal points are a draw.
+- Among equally good moves, Echo prefers the one that scores most itself, and then goes by the seed.
+- A hint looks as far ahead as Echo does at the chosen level. Hints and tries are free and unlimited.
+- Commands ignore case and extra spaces. An empty line shows the board.
+- `quit`, or the end of the input, leaves the song with no winner and no sheet music, and exits with 0. Input that can't be read exits with 1, and a wrong option with 2.
