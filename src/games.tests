@@ -2,7 +2,7 @@
 import random
 import ./duel { Duel, Move }
 import ./music { Note }
-import ./pedal { Slot, Track }
+import ./pedal { Singer, Slot, Track }
 
 pub type Turns = Int where 0 <= it <= 12
 
@@ -14,6 +14,37 @@ pub fn placing(note: Note, track: Track, step: Size) -> Move {
 pub fn opening() -> Duel {
   start = Duel([:c, :c, :d, :f, :g, :g, :a], [:d, :e, :e, :f, :a, :b, :b], :player)
   start.after(placing(:c, :three, 0)).after(placing(:e, :four, 0))
+}
+
+// After one more move, a G on the 3-loop's first step, each depth from 1 to 6 has a different best
+// move for the singer who went first. So that singer's move shows how far it looked.
+pub fn before_crossroads(first: Singer) -> Duel {
+  leader: List<Note> = [:c, :e, :f, :g, :g, :a, :b]
+  follower: List<Note> = [:c, :d, :e, :e, :f, :g, :b]
+  start = if first == :player {
+    Duel(leader, follower, first)
+  } else {
+    Duel(follower, leader, first)
+  }
+
+  start
+    .after(placing(:b, :three, 1))
+    .after(placing(:d, :five, 2))
+    .after(placing(:e, :four, 0))
+    .after(placing(:e, :four, 1))
+    .after(placing(:c, :five, 1))
+}
+
+pub fn crossroads(mover: Singer) -> Duel { before_crossroads(mover).after(placing(:g, :three, 0)) }
+
+// Every move in the game, as the player would type it. A refused move never becomes legal later, so
+// typing all of these plays a whole duel.
+pub fn every_move_typed() -> List<Text> {
+  Track.all.flat_map(track => {
+    List
+      .filled_by(track.length, step => step + 1)
+      .flat_map(step => { Note.all.map(note => "{note.letter} {track.length} {step}") })
+  })
 }
 
 pub fn random_duel(seed: Int, turns: Turns) -> Duel {

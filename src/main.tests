@@ -1,4 +1,5 @@
 import server/scenarios { becomes_true, run_command, start_command }
+import ./games { every_move_typed }
 
 fn with_game(scene: fn()) { scenarios.run(main, autostart: false, scene) }
 
@@ -14,6 +15,32 @@ test "Echo goes first unless the player leads" with scenarios {
   with_game(() => {
     expect run_command("--seed 1").stdout.contains("=== Turn 2 of 12 ===")
     expect run_command("--seed 1 --lead").stdout.contains("=== Turn 1 of 12 ===")
+  })
+}
+
+// The last reply of a whole game, which has its sheet music.
+fn ending_at(level: Level, seed: Int) -> Text {
+  var session = Session(Duel.deal(seed, :rival), level, seed)
+  var reply = session.start()
+  for line in every_move_typed() {
+    if not session.is_finished() { reply = session.respond(line) }
+  }
+
+  reply
+}
+
+test "the game is played at the chosen level, or else at normal" with scenarios {
+  endings = Level.all.map(level => ending_at(level, 1))
+  expect Set.of(endings).size == 3  // Otherwise this seed couldn't tell the levels apart.
+  with_game(() => {
+    input = every_move_typed().join("\n")
+    for level in Level.all {
+      game = run_command("--seed 1 --level {level.name}", input)
+      expect game.stdout.ends_with("{endings[Int(level)]}\n")
+      expect game.exit_code == 0
+    }
+
+    expect run_command("--seed 1", input) == run_command("--seed 1 --level normal", input)
   })
 }
 

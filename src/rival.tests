@@ -1,5 +1,5 @@
 import random
-import ./games { opening, placing, random_duel }
+import ./games { crossroads, opening, placing, random_duel }
 
 test "a note is valued for chords that are most of a cycle away" {
   // C and E meet on every twelfth beat, and it's now beat 10. The five-beat loop's first step joins
@@ -31,6 +31,18 @@ test "pruning never loses the best move" {
   chosen = best_move(duel, depth, 0) else panic("there's no move")
   expect duel.moves().map(move => plain_margin(duel, move, depth)).max()
     == plain_margin(duel, chosen, depth)
+}
+
+test "at the crossroads, each depth has a best move of its own" {
+  (depth, move) = each(
+    (1, placing(:g, :three, 2)),
+    (2, placing(:g, :five, 4)),
+    (3, placing(:g, :five, 0)),
+    (4, placing(:g, :four, 2)),
+    (5, placing(:f, :four, 2)),
+    (6, placing(:g, :four, 3)),
+  )
+  expect best_move(crossroads(:rival), depth, 0) == move
 }
 
 // The computer goes first, which is the harder seat. An opponent with no level plays at random.

@@ -1,4 +1,4 @@
-import ./games { opening }
+import ./games { before_crossroads, crossroads, opening, placing }
 
 test "a move is answered by Echo's, and then the board" {
   var session = Session(opening(), :easy, 0)
@@ -36,4 +36,23 @@ test "asking for advice doesn't cost the turn" {
   expect session.respond("try g") == forecast(opening(), :g)
   expect session.respond("try b") == "That note isn't in your hand."
   expect session == Session(opening(), :easy, 0)
+}
+
+// rival.tests shows that these are the moves for depths of 1, 2 and 4, and for no other.
+test "Echo and its hints look 1, 2 or 4 turns ahead, as the level says" {
+  (level, move, hint) = each(
+    (Level.easy, placing(:g, :three, 2), "G 3 3"),
+    (Level.normal, placing(:g, :five, 4), "G 5 5"),
+    (Level.hard, placing(:g, :four, 2), "G 4 3"),
+  )
+  var answering = Session(before_crossroads(:rival), level, 0)
+  _ = answering.respond("G 3 1")
+  expect answering.duel == crossroads(:rival).after(move)
+
+  var starting = Session(crossroads(:rival), level, 0)
+  _ = starting.start()
+  expect starting.duel == crossroads(:rival).after(move)
+
+  var advising = Session(crossroads(:player), level, 0)
+  expect advising.respond("hint").starts_with("Echo would play {hint},")
 }
