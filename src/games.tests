@@ -2,12 +2,16 @@
 import random
 import ./duel { Duel, Move }
 import ./music { Note }
-import ./pedal { Singer, Slot, Track }
+import ./pedal { Pedal, Singer, Slot, Track }
 
 pub type Turns = Int where 0 <= it <= 12
 
 pub fn placing(note: Note, track: Track, step: Size) -> Move {
   Move { note, slot: Slot { track, step } }
+}
+
+pub fn typed(move: Move) -> Text {
+  "{move.note.letter} {move.slot.track.length} {move.slot.step + 1}"
 }
 
 // The player's C and the rival's E are recorded, and it's the player's turn.
@@ -40,11 +44,7 @@ pub fn crossroads(mover: Singer) -> Duel { before_crossroads(mover).after(placin
 // Every move in the game, as the player would type it. A refused move never becomes legal later, so
 // typing all of these plays a whole duel.
 pub fn every_move_typed() -> List<Text> {
-  Track.all.flat_map(track => {
-    List
-      .filled_by(track.length, step => step + 1)
-      .flat_map(step => { Note.all.map(note => "{note.letter} {track.length} {step}") })
-  })
+  Pedal().free_slots().flat_map(slot => Note.all.map(note => typed(Move { note, slot })))
 }
 
 pub fn random_duel(seed: Int, turns: Turns) -> Duel {

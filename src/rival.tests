@@ -33,6 +33,31 @@ test "pruning never loses the best move" {
     == plain_margin(duel, chosen, depth)
 }
 
+// The equally good moves, and those of them that score most themselves.
+fn plain_best(duel: Duel, depth: Int) -> (Set<Move>, Set<Move>) {
+  margins = duel.moves().map(move => (move, plain_margin(duel, move, depth)))
+  top = margins.map(((_, margin)) => margin).max()
+  good = margins.filter(((_, margin)) => margin == top).map(((move, _)) => move)
+  most = good.map(move => plain_margin(duel, move, 1)).max()
+  (Set.of(good), Set.of(good.filter(move => plain_margin(duel, move, 1) == most)))
+}
+
+test "of equally good moves, Echo plays one that scores most itself, and the seed says which" {
+  (turns, depth) = each((6, 2), (7, 3), (8, 4))
+  var settled_by_points = 0, settled_by_seed = 0
+  for game in 0..30 {
+    duel = random_duel(game, turns)
+    (good, liveliest) = plain_best(duel, depth)
+    chosen = List.filled_by(60, seed => best_move(duel, depth, seed) else panic("there's no move"))
+    expect Set.of(chosen) == liveliest
+    if liveliest != good { settled_by_points += 1 }
+    if liveliest.size > 1 { settled_by_seed += 1 }
+  }
+
+  // Otherwise these games would have no ties to test.
+  expect settled_by_points > 0 and settled_by_seed > 0
+}
+
 test "at the crossroads, each depth has a best move of its own" {
   (depth, move) = each(
     (1, placing(:g, :three, 2)),

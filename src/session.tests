@@ -1,4 +1,4 @@
-import ./games { before_crossroads, crossroads, opening, placing }
+import ./games { before_crossroads, crossroads, opening, placing, typed }
 
 test "a move is answered by Echo's, and then the board" {
   var session = Session(opening(), :easy, 0)
@@ -25,7 +25,7 @@ test "whatever is typed, the player never gets to play Echo's cards" (lines: Lis
   var session = Session(opening(), :easy, 0)
   for (noise, move) in lines {
     expect not session.respond(noise).is_empty()
-    _ = session.respond("{move.note.letter} {move.slot.track.length} {move.slot.step + 1}")
+    _ = session.respond(typed(move))
     expect session.duel.turn == :player
   }
 }
@@ -55,4 +55,20 @@ test "Echo and its hints look 1, 2 or 4 turns ahead, as the level says" {
 
   var advising = Session(crossroads(:player), level, 0)
   expect advising.respond("hint").starts_with("Echo would play {hint},")
+}
+
+test "the game's seed settles the ties of Echo and its hints alike" {
+  var openings = Set<Move>()
+  for seed in 0..8 {
+    move = rival.best_move(Duel.deal(1, :rival), 1, seed) else panic("there's no move")
+    openings.add(move)
+    var session = Session(Duel.deal(1, :rival), :easy, seed)
+    _ = session.start()
+    expect session.duel == Duel.deal(1, :rival).after(move)
+
+    advice = rival.best_move(session.duel, 1, seed) else panic("there's no move")
+    expect session.respond("hint").starts_with("Echo would play {typed(advice)},")
+  }
+
+  expect openings.size > 1
 }
