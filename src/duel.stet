@@ -2,7 +2,7 @@
 import random
 import ./music { Note }
 import ./pedal { Pedal, Recording, Singer, Slot, bar_beats, cycle_beats, slot_count }
-import ./scoring { award_on, points_until }
+import ./scoring { award_on, only_the_recorder_gains, points_on, points_until, totals_never_fall }
 
 const copies_per_note = 3
 
@@ -44,14 +44,48 @@ pub fn Duel.hand(self, singer: Singer) -> Hand { @hands[Int(singer)] }
 
 pub fn Duel.is_over(self) -> Bool { @pedal.is_full() }
 
-// What a singer has won on the beats played so far. Once the duel is over, those include the
-// finale.
-pub fn Duel.points(self, singer: Singer) -> Int {
-  points_until(@pedal, singer, if @is_over() { song_beats } else { @pedal.now() })
+// Once the duel is over, these include the finale.
+fn Duel.beats_played(self) -> Size {
+  if @is_over() { song_beats } else { @pedal.now() }
 }
+
+// What a singer has won on the beats played so far.
+pub fn Duel.points(self, singer: Singer) -> Int { points_until(@pedal, singer, @beats_played()) }
 
 // What a singer will have at the end of the song, from the notes recorded so far.
 pub fn Duel.secured(self, singer: Singer) -> Int { points_until(@pedal, singer, song_beats) }
+
+// Whether both singers have at least the totals that they had earlier.
+pub spec fn Duel.keeps_points(self, earlier: Duel) -> Bool {
+  every singer: Singer {
+    @points(singer) >= earlier.points(singer) and @secured(singer) >= earlier.secured(singer)
+  }
+}
+
+pub proof fn points_are_kept(earlier: Duel, later: Duel) {
+  require later.pedal.keeps(earlier.pedal), later.pedal.now() >= earlier.pedal.now()
+  claim later.keeps_points(earlier)
+
+  prove every singer: Singer { later.points(singer) >= earlier.points(singer) } by {
+    totals_never_fall(
+      earlier.pedal,
+      later.pedal,
+      singer,
+      earlier.beats_played(),
+      later.beats_played(),
+    )
+  }
+
+  prove every singer: Singer { later.secured(singer) >= earlier.secured(singer) } by {
+    totals_never_fall(earlier.pedal, later.pedal, singer, song_beats, song_beats)
+  }
+}
+
+// The points that are "to come" are never negative, and by the end they've all been paid.
+pub proof fn secured_points_are_paid(duel: Duel, singer: Singer) {
+  claim 0 <= duel.points(singer) <= duel.secured(singer)
+  claim if duel.is_over() { duel.points(singer) == duel.secured(singer) }
+}
 
 pub fn Duel.card_refusal(self, note: Note) -> Refusal? {
   if @is_over() { return :song_over }
@@ -103,6 +137,9 @@ pub fn Duel.play(edit self, move: Move) {
     }
   }
 
+  // Neither of a singer's totals ever falls.
+  claim @keeps_points(old self) by { points_are_kept(old self, self) }
+
   if @refusal(move) is some(reason) { fail reason }
   @hands[Int(@turn)].counts[Int(move.note)] -= 1
   @pedal.record(move.slot, move.note, @turn)
@@ -114,4 +151,18 @@ pub fn Duel.after(self, move: Move) -> Duel {
   var next = self
   next.play(move) catch _ { panic("only legal moves are tried") }
   next
+}
+
+// Whatever a move completes goes to the mover.
+pub proof fn a_move_wins_the_opponent_nothing(duel: Duel, move: Move) {
+  require duel.refusal(move) is none
+  claim duel.after(move).secured(duel.turn.other()) == duel.secured(duel.turn.other())
+
+  spec next = duel.after(move)
+  spec opponent = duel.turn.other()
+  prove every beat in 0..song_beats {
+    points_on(next.pedal, opponent, beat) == points_on(duel.pedal, opponent, beat)
+  } by {
+    only_the_recorder_gains(duel.pedal, next.pedal, move.slot, duel.turn, beat)
+  }
 }

@@ -69,5 +69,9 @@ test "whole games score as the tape model does" (seed: Int) {
     deck.tapes[length - 3][distance] = Mark { letter: move.note.letter, turn }
     deck.run(if turn == 11 { 5 + 60 } else { 5 })
     expect [duel.points(:player), duel.points(:rival)] == deck.points
+
+    var left_running = copy deck
+    left_running.run(120 - deck.beats_run)
+    expect [duel.secured(:player), duel.secured(:rival)] == left_running.points
   }
 }

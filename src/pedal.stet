@@ -37,11 +37,7 @@ type NoteCount = Int where 0 <= it <= slot_count
 
 pub type Pedal { slots: [[Recording?; 5]; 3], note_count: NoteCount }
   // Nothing is ever erased or replaced.
-  claim every method {
-    every slot: Slot {
-      if (old self).at(slot) is not none { @at(slot) == (old self).at(slot) }
-    }
-  }
+  claim every method { @keeps(old self) }
   // No two notes are the same age, so one of them is always the newest.
   claim every slot: Slot {
     if @at(slot) is some(held) { held.recorded_at < @now() }
@@ -51,6 +47,13 @@ pub type Pedal { slots: [[Recording?; 5]; 3], note_count: NoteCount }
       if a != b and @at(a) is some(x) and @at(b) is some(y) { x.recorded_at != y.recorded_at }
     }
   }
+
+// Whether this pedal still has every note of an earlier one, just as it was recorded.
+pub spec fn Pedal.keeps(self, earlier: Pedal) -> Bool {
+  every slot: Slot {
+    if earlier.at(slot) is not none { @at(slot) == earlier.at(slot) }
+  }
+}
 
 pub fn Pedal.new() -> Pedal {
   claim every slot: Slot { result.at(slot) is none }
@@ -95,6 +98,7 @@ pub fn Pedal.record(edit self, slot: Slot, note: Note, singer: Singer) {
 // far.
 pub fn Pedal.sounding(self, track: Track, beat: Size) -> Recording? {
   claim if @at(track.slot_on(beat)) is none { result is none }
+  claim if result is some(heard) { heard.recorded_at < @now() }
 
   held = try @at(track.slot_on(beat))
   if held.recorded_at <= beat { held } else { none }
