@@ -1,7 +1,9 @@
 // A game in progress: the pedal, the hands and whose turn it is.
 import random
 import ./music { Note }
-import ./pedal { Pedal, Recording, Singer, Slot, bar_beats, cycle_beats, slot_count }
+import ./pedal {
+  Pedal, Recording, Singer, Slot, bar_beats, cycle_beats, is_full_when_no_slot_is_free, slot_count,
+}
 import ./scoring { award_on, only_the_recorder_gains, points_on, points_until, totals_never_fall }
 
 const copies_per_note = 3
@@ -16,20 +18,36 @@ pub const song_beats = finale_start + cycle_beats
 pub type Hand { counts: [Size; 7] }
 
 pub fn Hand.new(cards: [Note]) -> Hand {
+  claim result.size() == cards.size
+
   var hand = Hand { counts: [0; 7] }
-  for note in cards { hand.counts[Int(note)] += 1 }
+  for at, note in cards {
+    invariant hand.size() == at
+
+    hand.counts[Int(note)] += 1
+  }
+
   hand
 }
 
 pub fn Hand.count(self, note: Note) -> Size { @counts[Int(note)] }
+
+spec fn Hand.size(self) -> Int { @counts.sum() }
 
 pub data Move { note: Note, slot: Slot }
 
 pub type Refusal = song_over | not_in_hand | slot_taken
 
 pub type Duel { pub readonly pedal: Pedal, pub readonly turn: Singer, hands: [Hand; 2] }
+  // Nobody runs out of cards before the last turn.
+  claim 2 * @hand(@turn).size() >= @turns_left()
+  claim 2 * @hand(@turn.other()).size() >= @turns_left() - 1
+
+spec fn Duel.turns_left(self) -> Int { slot_count - @pedal.now() / bar_beats }
 
 pub fn Duel.new(player: [Note], rival: [Note], first: Singer) -> Duel {
+  require player.size == hand_size, rival.size == hand_size
+
   Duel { pedal: Pedal(), turn: first, hands: [Hand(player), Hand(rival)] }
 }
 
@@ -99,16 +117,28 @@ fn Duel.refusal(self, move: Move) -> Refusal? {
   none
 }
 
+pub spec fn Duel.is_legal(self, move: Move) -> Bool {
+  not @is_over() and @hand(@turn).count(move.note) > 0 and @pedal.at(move.slot) is none
+}
+
 pub fn Duel.moves(self) -> List<Move> {
+  claim every move: Move { result.has(move) == @is_legal(move) }
+  claim result.is_empty() == @is_over()
+
   held = Note.all.filter(note => @hand(@turn).count(note) > 0)
-  @pedal.free_slots().flat_map(slot => held.map(note => Move { note, slot }))
+  free = @pedal.free_slots()
+  moves = free.flat_map(slot => held.map(note => Move { note, slot }))
+  proof is_full_when_no_slot_is_free(@pedal)
+  prove every note: Note { held.has(note) == (@hand(@turn).count(note) > 0) }
+  prove every move: Move {
+    moves.has(move) == (held.has(move.note) and free.has(move.slot))
+  }
+
+  moves
 }
 
 pub fn Duel.play(edit self, move: Move) {
-  claim succeeds
-    == (not (old self).is_over()
-      and (old self).hand(old @turn).count(move.note) > 0
-      and (old @pedal).at(move.slot) is none)
+  claim succeeds == (old self).is_legal(move)
   claim if fails { identical(self, old self) }
   claim if succeeds { @turn != old @turn }
   claim if succeeds {
@@ -155,7 +185,7 @@ pub fn Duel.after(self, move: Move) -> Duel {
 
 // Whatever a move completes goes to the mover.
 pub proof fn a_move_wins_the_opponent_nothing(duel: Duel, move: Move) {
-  require duel.refusal(move) is none
+  require duel.is_legal(move)
   claim duel.after(move).secured(duel.turn.other()) == duel.secured(duel.turn.other())
 
   spec next = duel.after(move)

@@ -38,6 +38,7 @@ type NoteCount = Int where 0 <= it <= slot_count
 pub type Pedal { slots: [[Recording?; 5]; 3], note_count: NoteCount }
   // Nothing is ever erased or replaced.
   claim every method { @keeps(old self) }
+  claim @note_count == @notes_in(:three) + @notes_in(:four) + @notes_in(:five)
   // No two notes are the same age, so one of them is always the newest.
   claim every slot: Slot {
     if @at(slot) is some(held) { held.recorded_at < @now() }
@@ -47,6 +48,10 @@ pub type Pedal { slots: [[Recording?; 5]; 3], note_count: NoteCount }
       if a != b and @at(a) is some(x) and @at(b) is some(y) { x.recorded_at != y.recorded_at }
     }
   }
+
+spec fn Pedal.notes_in(self, track: Track) -> Int {
+  @slots[Int(track)][..track.length].count(held => held is not none)
+}
 
 // Whether this pedal still has every note of an earlier one, just as it was recorded.
 pub spec fn Pedal.keeps(self, earlier: Pedal) -> Bool {
@@ -68,7 +73,21 @@ pub fn Pedal.now(self) -> Size { @note_count * bar_beats }
 
 pub fn Pedal.is_full(self) -> Bool { @note_count == slot_count }
 
+pub proof fn is_full_when_no_slot_is_free(pedal: Pedal) {
+  claim pedal.is_full() == every slot: Slot { pedal.at(slot) is not none }
+
+  prove if every slot: Slot { pedal.at(slot) is not none } { pedal.is_full() } by {
+    prove every track: Track { pedal.notes_in(track) == track.length } by {
+      prove every step in 0..track.length { pedal.slots[Int(track)][step] is not none } by {
+        prove pedal.at(Slot { track, step }) is not none
+      }
+    }
+  }
+}
+
 pub fn Pedal.free_slots(self) -> List<Slot> {
+  claim every slot: Slot { result.has(slot) == (@at(slot) is none) }
+
   var free = List<Slot>()
   for track in Track.all {
     for step in 0..track.length {

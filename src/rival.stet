@@ -1,6 +1,7 @@
 // The computer's play: a minimax search over the open hands.
 import random
 import ./duel { Duel, Move, song_beats }
+import ./pedal { Track }
 import ./scoring { points_on }
 
 // How many turns the computer looks ahead, counting its own.
@@ -28,6 +29,10 @@ pub fn worth(duel: Duel, move: Move) -> Int {
       prove points_on(duel.pedal, duel.turn, beat) == 0
       total += points_on(next.pedal, duel.turn, beat)
     } else {
+      prove every track: Track {
+        next.pedal.sounding(track, beat) == duel.pedal.sounding(track, beat)
+      }
+
       prove points_on(duel.pedal, duel.turn, beat) == points_on(next.pedal, duel.turn, beat)
     }
   }
