@@ -1,4 +1,6 @@
 // The computer's play: a minimax search over the open hands.
+part minimax
+
 import random
 import ./duel { Duel, Move, song_beats }
 import ./pedal { Track }
@@ -13,10 +15,14 @@ pub table Level | depth: Depth {
   hard          | 4
 }
 
+// No beat scores more than 3.
+const most_points = 3 * song_beats
+
 // The points that a legal move wins, from now to the end of the song. Its slot was silent, so every
 // chord there is a new one, and the move's note is the newest in it.
 pub fn worth(duel: Duel, move: Move) -> Int {
   claim result == duel.after(move).secured(duel.turn) - duel.secured(duel.turn)
+  claim 0 <= result <= most_points
 
   next = duel.after(move)
   var total = 0
@@ -52,26 +58,98 @@ const unbounded = 1_000_000
 // Returns none if the duel is over. Of two moves that are equally good, it prefers the one that
 // scores more itself, which makes for a livelier choir. The seed settles the remaining ties.
 pub fn best_move(duel: Duel, depth: Depth, seed: Int) -> Move? {
+  claim (result is none) == duel.is_over()
+  claim if result is some(move) { is_best(duel, move, depth) }
+
   var moves = duel.moves(), rng = random.stream(seed, duel.pedal.now())
   rng.shuffle(edit moves)
   search(duel, moves, depth, -unbounded, unbounded)?.move
 }
 
-// Negamax with alpha-beta pruning. The margin is exact if it's between `floor` and `ceiling`.
-fn search(duel: Duel, moves: [Move], depth: Depth, floor: Int, ceiling: Int) -> Choice? {
+// The moves, with what each is worth by itself, and the highest first.
+fn ranked(duel: Duel, moves: [Move]) -> List<Choice> {
+  claim result.size == moves.size
+  claim every choice in result {
+    moves.has(choice.move) and choice.margin == worth(duel, choice.move)
+  }
+
+  claim every move in moves {
+    any choice in result { choice.move == move }
+  }
+
+  claim every i in 0..result.size {
+    every j in i..result.size { result[i].margin >= result[j].margin }
+  }
+
   var choices = moves.map(move => Choice { move, margin: worth(duel, move) })
   choices.sort_by(choice => -choice.margin)
+  choices
+}
+
+// Negamax with alpha-beta pruning. The margin is exact if it's between `floor` and `ceiling`, and
+// otherwise it's only a bound. Ties go to the earlier move, so the ranking also settles those.
+fn search(duel: Duel, moves: [Move], depth: Depth, floor: Int, ceiling: Int) -> Choice? {
+  proved require every move: Move { moves.has(move) == duel.is_legal(move) }
+  proved require moves.is_empty() == duel.is_over(), floor < ceiling
+  claim (result is none) == duel.is_over()
+  claim if result is some(found) {
+    duel.is_legal(found.move) and is_possible(found.margin, depth)
+  }
+
+  claim if result is some(found) and found.margin > floor {
+    margin_of(duel, found.move, depth) >= found.margin
+  }
+
+  claim if result is some(found) and found.margin < ceiling {
+    every move in moves {
+      is_no_better(duel, move, depth, found.margin, worth(duel, found.move))
+    }
+  }
+
+  choices = ranked(duel, moves)
   if depth == 1 { return choices.first() }
 
   var best: Choice? = none, assured = floor
-  for choice in choices {
-    next = duel.after(choice.move)
-    reply = search(next, next.moves(), depth - 1, choice.margin - ceiling, choice.margin - assured)
-    margin = choice.margin - (reply?.margin else 0)
+  for at, choice in choices {
+    invariant (best is none) == (at == 0)
+    invariant assured < ceiling and assured == max(floor, best?.margin else floor)
+    invariant if best is some(found) {
+      duel.is_legal(found.move) and is_possible(found.margin, depth)
+    }
+
+    invariant if best is some(found) and found.margin > floor {
+      margin_of(duel, found.move, depth) >= found.margin
+    }
+
+    invariant if best is some(found) {
+      every i in 0..at {
+        is_no_better(duel, choices[i].move, depth, found.margin, worth(duel, found.move))
+      }
+    }
+
+    invariant if best is some(found) {
+      every i in at..choices.size { choices[i].margin <= worth(duel, found.move) }
+    }
+
+    margin = margin_after_reply(duel, choice, depth, assured, ceiling)
     if margin > (best?.margin else -unbounded) { best = Choice { move: choice.move, margin } }
     assured = max(assured, margin)
     if assured >= ceiling { break }
   }
 
   best
+}
+
+// A ranked move's margin once the opponent has answered it, which is exact in the same range.
+fn margin_after_reply(duel: Duel, choice: Choice, depth: Depth, floor: Int, ceiling: Int) -> Int {
+  proved require duel.is_legal(choice.move) and choice.margin == worth(duel, choice.move)
+  proved require depth > 1, floor < ceiling
+  claim is_possible(result, depth)
+  claim if result > floor { margin_of(duel, choice.move, depth) >= result }
+  claim if result < ceiling { margin_of(duel, choice.move, depth) <= result }
+
+  next = duel.after(choice.move)
+  reply = search(next, next.moves(), depth - 1, choice.margin - ceiling, choice.margin - floor)
+  prove margin_of(duel, choice.move, depth) == choice.margin - best_margin(next, depth - 1)
+  choice.margin - (reply?.margin else 0)
 }
