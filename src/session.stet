@@ -30,16 +30,48 @@ table explain(refusal: Refusal) -> Str {
 }
 
 pub type Session { duel: Duel, level: Level, seed: Int, has_quit: Bool = false }
+  // Whatever is typed, no note is lost, no points are taken away, and the level stays as chosen.
+  claim every method { @duel.pedal.keeps((old @duel).pedal) }
+  claim every method { @duel.keeps_points(old @duel) }
+  claim every method { @level == old @level and @seed == old @seed }
+
+// A line that's typed now can't be taken for Echo's move.
+pub spec fn Session.awaits_player(self) -> Bool { @duel.turn == :player or @duel.is_over() }
+
+// Whether the duel has come from `earlier` by just what Echo owed there: one of the best moves for
+// the level if it was Echo's turn, and otherwise nothing.
+spec fn Session.follows(self, earlier: Duel) -> Bool {
+  if earlier.turn == :player or earlier.is_over() { return @duel == earlier }
+  any move: Move {
+    rival.is_best(earlier, move, @level.depth) and @duel == earlier.after(move)
+  }
+}
 
 pub fn Session.new(take duel: Duel, level: Level, seed: Int) -> Session {
+  claim result.duel == duel and result.level == level and result.seed == seed
+
   Session { duel, level, seed }
 }
 
 pub fn Session.is_finished(self) -> Bool { @has_quit or @duel.is_over() }
 
-pub fn Session.start(edit self) -> Text { "{rules}\n\n{@advance()}" }
+pub fn Session.start(edit self) -> Text {
+  claim @awaits_player() and @follows(old @duel)
+
+  "{rules}\n\n{@advance()}"
+}
 
 pub fn Session.respond(edit self, line: Str) -> Text {
+  proved require @awaits_player()
+  claim @awaits_player()
+
+  // A legal move is played and answered. Any other line leaves the duel as it was.
+  claim if commands.parse(line) returns :record(move) and (old @duel).is_legal(move) {
+    @follows((old @duel).after(move))
+  } else {
+    @duel == old @duel
+  }
+
   @run(commands.parse(line)) catch e {
     match e {
       Mistake(mistake) => mistake.message
@@ -54,6 +86,13 @@ pub fn Session.quit(edit self) -> Text {
 }
 
 fn Session.run(edit self, command: Command) -> Text {
+  claim if (old self).awaits_player() { @awaits_player() }
+  claim if command is :record(move) and (old @duel).is_legal(move) {
+    succeeds and @follows((old @duel).after(move))
+  } else {
+    @duel == old @duel
+  }
+
   match command {
     :record(move) => {
       report = @play(move)
@@ -84,6 +123,8 @@ fn Session.play(edit self, move: Move) -> Text {
 
 // Lets Echo move if it's Echo's turn, and then shows the board or the ending.
 fn Session.advance(edit self) -> Text {
+  claim @awaits_player() and @follows(old @duel)
+
   var report = ""
   if @duel.turn == :rival and rival.best_move(@duel, @level.depth, @seed) is some(move) {
     report = playback.turn_report(@duel, move) + "\n\n"
