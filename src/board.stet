@@ -26,6 +26,8 @@ pub fn board(duel: Duel) -> Text {
 
 // What a card in the mover's hand would win on each free step.
 pub fn forecast(duel: Duel, note: Note) -> Text {
+  proved require duel.card_refusal(note) is none
+
   var lines: List<Text> = ["By the end of the song, your {note.letter} would win:"]
   lines.append(loops(duel.pedal, slot => "{worth(duel, Move { note, slot })}"))
   page(lines)

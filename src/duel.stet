@@ -178,6 +178,9 @@ pub fn Duel.play(edit self, move: Move) {
 
 // The duel as it would be after a legal move.
 pub fn Duel.after(self, move: Move) -> Duel {
+  proved require @is_legal(move)
+  claim never panics
+
   var next = self
   next.play(move) catch _ { panic("only legal moves are tried") }
   next

@@ -6,6 +6,8 @@ import ./scoring { award_on }
 
 // A legal move, and the bar that follows it.
 pub fn turn_report(duel: Duel, move: Move) -> Text {
+  proved require duel.is_legal(move)
+
   next = duel.after(move)
   placed = "{owned_by(duel.turn, move.note.letter)} on step {move.slot.step + 1}"
   page([

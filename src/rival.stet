@@ -21,6 +21,8 @@ const most_points = 3 * song_beats
 // The points that a legal move wins, from now to the end of the song. Its slot was silent, so every
 // chord there is a new one, and the move's note is the newest in it.
 pub fn worth(duel: Duel, move: Move) -> Int {
+  proved require duel.is_legal(move)
+  claim never panics
   claim result == duel.after(move).secured(duel.turn) - duel.secured(duel.turn)
   claim 0 <= result <= most_points
 
@@ -68,6 +70,7 @@ pub fn best_move(duel: Duel, depth: Depth, seed: Int) -> Move? {
 
 // The moves, with what each is worth by itself, and the highest first.
 fn ranked(duel: Duel, moves: [Move]) -> List<Choice> {
+  proved require every move in moves { duel.is_legal(move) }
   claim result.size == moves.size
   claim every choice in result {
     moves.has(choice.move) and choice.margin == worth(duel, choice.move)
