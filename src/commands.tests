@@ -1,8 +1,10 @@
 import ./games { placing }
 
 expect parse("  g\t5   5 ") == :record(placing(:g, :five, 4))
-expect parse("") == :board
-expect parse("QUIT") == :quit
+expect parse(each("", " ", "board")) == :board
+expect parse(each("QUIT", "q")) == :quit
+expect parse(each("help", "?")) == :help
+expect parse(" Hint") == :hint
 expect parse("Try A") == :forecast(:a)
 expect parse("try E 4") fails :try_what
 expect parse("E 4") fails :unknown

@@ -36,6 +36,7 @@ test "the game is played at the chosen level, or else at normal" with scenarios 
     input = every_move_typed().join("\n")
     for level in Level.all {
       game = run_command("--seed 1 --level {level.name}", input)
+      expect game.stdout.starts_with("DUEL ON A LOOP PEDAL (seed 1, {level.name})\n")
       expect game.stdout.ends_with("{endings[Int(level)]}\n")
       expect game.exit_code == 0
     }
@@ -59,5 +60,15 @@ test "each line is answered as it arrives, and the end of the input quits" with 
     game.close_input()
     expect game.wait_for_exit(1s) == 0
     expect game.stdout().ends_with("You leave the song unfinished.\n")
+  })
+}
+
+test "quitting shows no winner and no sheet music, and later lines aren't played" with scenarios {
+  with_game(() => {
+    game = run_command("--seed 1", "quit\n" + every_move_typed().join("\n"))
+    expect game.exit_code == 0
+    expect game.stdout.ends_with("step)?\nYou leave the song unfinished.\n")
+    expect game.stdout.count("Your move") == 1
+    expect game == run_command("--seed 1")
   })
 }

@@ -1,8 +1,10 @@
-import ./games { before_crossroads, crossroads, opening, placing, typed }
+import ./games { before_crossroads, crossroads, every_move_typed, opening, placing, typed }
+import ./pedal { Singer }
 
 test "a move is answered by Echo's, and then the board" {
   var session = Session(opening(), :easy, 0)
-  expect session.respond("g 5 3").lines().first_items(7) == [
+  reply = session.respond("g 5 3")
+  expect reply.lines().first_items(7) == [
     "You recorded [G] on step 3 of the 5-loop.",
     "  Beat 13   [C](E)[G]  C major       You +3",
     "",
@@ -11,6 +13,7 @@ test "a move is answered by Echo's, and then the board" {
     "",
     "=== Turn 5 of 12 ===",
   ]
+  expect reply.ends_with(board(session.duel))
 }
 
 test "a mistake is explained, and doesn't cost the turn" {
@@ -71,4 +74,25 @@ test "the game's seed settles the ties of Echo and its hints alike" {
   }
 
   expect openings.size > 1
+}
+
+test "the rules are shown at the start and on request, and so is the board" {
+  var session = Session(opening(), :easy, 0)
+  expect session.start() == "{rules}\n\n{board(opening())}"
+  expect session.respond("help") == rules
+  expect session.respond("") == board(opening())
+  expect not session.is_finished()
+}
+
+test "the last note is followed by the finale, the sheet music and the verdict" (seed: Int) {
+  var session = Session(Duel.deal(seed, each(Singer.all)), :easy, seed)
+  var reply = session.start()
+  for line in every_move_typed() {
+    if not session.is_finished() { reply = session.respond(line) }
+  }
+
+  duel = session.duel
+  expect duel.is_over()
+  verdict = playback.verdict(duel.secured(:player), duel.secured(:rival))
+  expect reply.ends_with("{playback.finale(duel.pedal)}\n\n{sheet(duel.pedal)}\n\n{verdict}")
 }

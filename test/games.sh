@@ -43,3 +43,9 @@ awk 'BEGIN {
 timeout 30 "$PROGRAM" --seed 7 <noise >game
 test "$(grep -c 'or type help' game)" = 100001
 grep -q '^You recorded \[E\] on step 1 of the 4-loop' game
+
+echo "input that can't be read exits with 1"
+status=0
+timeout 30 "$PROGRAM" --seed 7 <. >game 2>complaint || status=$?
+test $status = 1
+grep -q '^loop-duel: ' complaint
