@@ -11,6 +11,13 @@ test "a deal is seven cards each, from three of every note" (seed: Int) {
   }
 }
 
+test "the seed shuffles the whole deck, so either singer may get all three of any note" {
+  deals = List.filled_by(200, seed => Duel.deal(seed, :player))
+  singer = each(Singer.all)
+  note = each(Note.all)
+  expect Set.of(deals.map(duel => duel.hand(singer).count(note))) == Set.of([0, 1, 2, 3])
+}
+
 test "a refused move says why, and changes nothing" {
   var duel = opening()
   expect duel.play(placing(:b, :five, 0)) fails :not_in_hand

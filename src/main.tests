@@ -11,6 +11,17 @@ test "the printed seed repeats the game" with scenarios {
   })
 }
 
+test "each game gets a fresh seed, unless one is given" with scenarios {
+  with_game(() => {
+    expect run_command("") != run_command("")
+    for seed in [0, 999_999, -5, Int.max_value()] {
+      game = run_command("--seed={seed} --lead")
+      var session = Session(Duel.deal(seed, :player), :normal, seed)
+      expect game.stdout.contains(session.start())
+    }
+  })
+}
+
 test "Echo goes first unless the player leads" with scenarios {
   with_game(() => {
     expect run_command("--seed 1").stdout.contains("=== Turn 2 of 12 ===")
