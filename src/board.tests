@@ -1,4 +1,4 @@
-import ./games { opening, placing, random_duel }
+import ./games { Unfinished, opening, placing, random_duel }
 
 test "the board shows the loops, how they'll slide, and both hands" {
   duel = opening().after(placing(:g, :five, 2)).after(placing(:a, :five, 4))
@@ -35,4 +35,28 @@ test "a forecast has a card's worth on each free step" {
     4-loop  (E)  0   0   0
     5-loop   3   6   6   6   6
     """
+}
+
+test "a forecast shows what the move then wins, however large" (seed: Int, turns: Unfinished) {
+  duel = random_duel(seed, turns)
+  for move in duel.moves() {
+    line = forecast(duel, move.note).lines()[2 + Int(move.slot.track)]
+    won = duel.after(move).secured(duel.turn) - duel.secured(duel.turn)
+    expect line.words().get(1 + move.slot.step) == "{won}"
+  }
+}
+
+test "the board shows every card in a hand, and both of its totals" (seed: Int, turns: Unfinished) {
+  duel = random_duel(seed, turns)
+  for at, line in board(duel).lines().last_items(2) {
+    singer = Singer.all[at]
+    expect line.starts_with(name_of(singer))
+    cards = line[7..25]
+    for note in Note.all {
+      expect cards.count(note.letter) == duel.hand(singer).count(note)
+    }
+
+    expect line.words().filter_map(word => word.to_int())
+      == [duel.points(singer), duel.secured(singer) - duel.points(singer)]
+  }
 }

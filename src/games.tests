@@ -5,6 +5,7 @@ import ./music { Note }
 import ./pedal { Pedal, Singer, Slot, Track }
 
 pub type Turns = Int where 0 <= it <= 12
+pub type Unfinished = Int where 0 <= it <= 11
 
 pub fn placing(note: Note, track: Track, step: Size) -> Move {
   Move { note, slot: Slot { track, step } }

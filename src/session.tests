@@ -96,3 +96,15 @@ test "the last note is followed by the finale, the sheet music and the verdict" 
   verdict = playback.verdict(duel.secured(:player), duel.secured(:rival))
   expect reply.ends_with("{playback.finale(duel.pedal)}\n\n{sheet(duel.pedal)}\n\n{verdict}")
 }
+
+test "playing a hint wins the points that it names" (seed: Int) {
+  var session = Session(Duel.deal(seed, :player), :easy, seed)
+  while not session.is_finished() {
+    had = session.duel.secured(:player)
+    hint = session.respond("hint")
+    (line, some(promise)) =
+      hint.trim_prefix("Echo would play ").cut_text(", for ") else panic("it's no hint")
+    expect session.respond(line).starts_with("You recorded")
+    expect promise == "{(session.duel.secured(:player) - had).with_noun("point", "points")}."
+  }
+}
