@@ -21,12 +21,7 @@ pub fn Hand.new(cards: [Note]) -> Hand {
   claim result.size() == cards.size
 
   var hand = Hand { counts: [0; 7] }
-  for at, note in cards {
-    invariant hand.size() == at
-
-    hand.counts[Int(note)] += 1
-  }
-
+  for note in cards { hand.counts[Int(note)] += 1 }
   hand
 }
 

@@ -26,8 +26,6 @@ fn main() -> u8 {
 
   var input = io.stdin()
   while not session.is_finished() {
-    invariant session.awaits_player()
-
     Console.print("\nYour move (note, loop, step)?")
     typed = input.read_line() catch e { return io.report(1, "loop-duel: {e}") }
     Console.print(

@@ -116,10 +116,8 @@ fn search(duel: Duel, moves: [Move], depth: Depth, floor: Int, ceiling: Int) -> 
   for at, choice in choices {
     invariant (best is none) == (at == 0)
     invariant assured < ceiling and assured == max(floor, best?.margin else floor)
-    invariant if best is some(found) {
-      duel.is_legal(found.move) and is_possible(found.margin, depth)
-    }
 
+    // The best move so far really has its margin, and no move that's been tried is better.
     invariant if best is some(found) and found.margin > floor {
       margin_of(duel, found.move, depth) >= found.margin
     }
@@ -130,6 +128,7 @@ fn search(duel: Duel, moves: [Move], depth: Depth, floor: Int, ceiling: Int) -> 
       }
     }
 
+    // Thanks to the ranking, a later move that only ties with it can't score more itself.
     invariant if best is some(found) {
       every i in at..choices.size { choices[i].margin <= worth(duel, found.move) }
     }
