@@ -132,28 +132,27 @@ pub fn Duel.moves(self) -> List<Move> {
   moves
 }
 
+// Whether the move's note was recorded for the mover, only its card was spent, and the turn passed.
+spec fn Duel.is_one_move_after(self, earlier: Duel, move: Move) -> Bool {
+  recording = Recording { note: move.note, singer: earlier.turn, recorded_at: earlier.pedal.now() }
+  others_stay = every slot: Slot {
+    if slot != move.slot { @pedal.at(slot) == earlier.pedal.at(slot) }
+  }
+
+  one_card_leaves = every singer: Singer {
+    every note: Note {
+      earlier.hand(singer).count(note) - @hand(singer).count(note)
+        == if singer == earlier.turn and note == move.note { 1 } else { 0 }
+    }
+  }
+
+  @pedal.at(move.slot) == recording and others_stay and one_card_leaves and @turn != earlier.turn
+}
+
 pub fn Duel.play(edit self, move: Move) {
   claim succeeds == (old self).is_legal(move)
   claim if fails { identical(self, old self) }
-  claim if succeeds { @turn != old @turn }
-  claim if succeeds {
-    @pedal.at(move.slot)
-      == Recording { note: move.note, singer: old @turn, recorded_at: (old @pedal).now() }
-  }
-
-  claim every slot: Slot {
-    if slot != move.slot { @pedal.at(slot) == (old @pedal).at(slot) }
-  }
-
-  // Only the card that was played leaves a hand.
-  claim if succeeds {
-    every singer: Singer {
-      every note: Note {
-        (old self).hand(singer).count(note) - @hand(singer).count(note)
-          == if singer == old @turn and note == move.note { 1 } else { 0 }
-      }
-    }
-  }
+  claim if succeeds { @is_one_move_after(old self, move) }
 
   // A move neither rewrites the past, nor takes away a chord that's still to come.
   claim every beat: Size {
@@ -175,6 +174,7 @@ pub fn Duel.play(edit self, move: Move) {
 pub fn Duel.after(self, move: Move) -> Duel {
   proved require @is_legal(move)
   claim never panics
+  claim result.is_one_move_after(self, move)
 
   var next = self
   next.play(move) catch _ { panic("only legal moves are tried") }
