@@ -19,5 +19,5 @@
 - Equal points are a draw.
 - Among equally good moves, Echo prefers the one that scores most itself, and then goes by the seed.
 - A hint looks as far ahead as Echo does at the chosen level. Hints and tries are free and unlimited.
-- Commands ignore case and extra spaces. An empty line shows the board.
+- Commands ignore case and extra spaces. An empty line shows the board, `?` is `help` and `q` is `quit`.
 - `quit`, or the end of the input, leaves the song with no winner and no sheet music, and exits with 0. Input that can't be read exits with 1, and a wrong option with 2.

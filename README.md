@@ -32,20 +32,42 @@ holds the third.
 place. There are also `board`, `help` and `quit`.
 
 ## What's proved
+The notes and the points:
 - From when it's recorded, a note sounds on exactly the beats that its step and loop dictate.
-- No note is ever erased or replaced.
-- A beat has a winner exactly when its three notes form a listed chord, and that's the owner of the
-  newest one. No beat scores for both singers.
+- No note is ever erased or replaced, whatever you type.
+- A beat has a winner exactly when its three notes form a listed chord. That's the owner of the newest
+  one, who gets the chord's points. No beat scores for both singers.
 - A move never changes the outcome of a beat that has been played, or of a chord that's still to come.
+- A singer's points never fall, and nor does their sum with the points to come, whatever you type.
+  The points to come are never negative, and none are left at the end.
+- A move adds nothing to what the opponent will have at the end.
+
+The turns:
 - A move is accepted exactly when the song isn't over, the card is in the mover's hand and the step
   is free. It records that note, spends only that card and passes the turn. A refused move changes
   nothing.
+- The song is over exactly when all twelve steps are filled. Until then the mover has a legal move.
+- Your lines are only taken on your own turn. One that's read as a legal move plays that move, and
+  Echo answers with exactly one move of its own, unless the song is over. Any other line leaves the
+  notes, the hands and the turn as they were.
+
+Echo:
 - The value that Echo gives a legal move is exactly what it adds to the mover's points over the whole
   song, of which at least one full cycle is always left.
+- Echo's move is always legal, and is the best by plain minimax over those values, looking as far
+  ahead as the game's level says. Among equally good moves, none scores more itself.
+
+The proofs are about the game's state. They start after the options and each line have been read, and
+stop before anything is turned into text. They don't rule out a crash, or say how long Echo thinks.
 
 ## What's only tested
-- The list of chords and their points, and the deal.
-- The running and final totals, against a model with turning loops of tape.
-- That Echo considers every legal move, and picks one that's as good as plain minimax finds. That
-  its moves are legal is also checked as the game runs.
-- Reading commands, and all that's printed, including the sheet music.
+- The list of chords and their points, and the deal. That each hand is dealt seven cards is also
+  checked as the game starts.
+- Which beats the running and final totals cover: five for each turn, and then the finale's 60. They're
+  compared with a model that has turning loops of tape.
+- That `--level`, `--seed` and `--lead` reach the game, and that the levels look 1, 2 and 4 turns ahead.
+- That the seed settles Echo's remaining ties.
+- That a hint is the move that Echo would make at that level, and that a hint and `try` show what the
+  move really wins.
+- Reading commands, quitting and the exit codes.
+- All that's printed, including the board, the verdict and the sheet music.
