@@ -19,6 +19,7 @@ pub type Hand { counts: [Size; 7] }
 
 pub fn Hand.new(cards: [Note]) -> Hand {
   claim result.size() == cards.size
+  claim every note: Note { result.count(note) == cards.count(card => card == note) }
 
   var hand = Hand { counts: [0; 7] }
   for note in cards { hand.counts[Int(note)] += 1 }
@@ -42,14 +43,31 @@ spec fn Duel.turns_left(self) -> Int { slot_count - @pedal.now() / bar_beats }
 
 pub fn Duel.new(player: [Note], rival: [Note], first: Singer) -> Duel {
   require player.size == hand_size, rival.size == hand_size
+  claim result.hand(:player) == Hand(player) and result.hand(:rival) == Hand(rival)
 
   Duel { pedal: Pedal(), turn: first, hands: [Hand(player), Hand(rival)] }
 }
 
 pub fn Duel.deal(seed: Int, first: Singer) -> Duel {
+  claim result.turn == first and result.pedal == Pedal()
+  claim every singer: Singer { result.hand(singer).size() == 7 }
+
+  // No card is dealt twice.
+  claim every note: Note {
+    result.hand(:player).count(note) + result.hand(:rival).count(note) <= 3
+  }
+
   var deck = Note.all.flat_map(note => List.filled(copies_per_note, note))
+  prove every note: Note { deck.count(card => card == note) == copies_per_note } by { cases note }
   var rng = random.new(seed)
   rng.shuffle(edit deck)
+  prove every note: Note { deck.count(card => card == note) == copies_per_note }
+  prove every note: Note {
+    deck[..hand_size].count(card => card == note)
+        + deck[hand_size..2 * hand_size].count(card => card == note)
+      <= deck.count(card => card == note)
+  }
+
   Duel(deck[..hand_size], deck[hand_size..2 * hand_size], first)
 }
 
