@@ -2,7 +2,8 @@
 import random
 import ./music { Note }
 import ./pedal {
-  Pedal, Recording, Singer, Slot, bar_beats, cycle_beats, is_full_when_no_slot_is_free, slot_count,
+  Pedal, Recording, Singer, Slot, Track, bar_beats, cycle_beats, is_full_when_no_slot_is_free,
+  slot_count,
 }
 import ./scoring { award_on, only_the_recorder_gains, points_on, points_until, totals_never_fall }
 
@@ -81,10 +82,31 @@ fn Duel.beats_played(self) -> Size {
 }
 
 // What a singer has won on the beats played so far.
-pub fn Duel.points(self, singer: Singer) -> Int { points_until(@pedal, singer, @beats_played()) }
+pub fn Duel.points(self, singer: Singer) -> Int {
+  claim result == points_until(@pedal, singer, if @is_over() { 120 } else { @pedal.now() })
+
+  points_until(@pedal, singer, @beats_played())
+}
 
 // What a singer will have at the end of the song, from the notes recorded so far.
-pub fn Duel.secured(self, singer: Singer) -> Int { points_until(@pedal, singer, song_beats) }
+pub fn Duel.secured(self, singer: Singer) -> Int {
+  claim result == points_until(@pedal, singer, 120)
+
+  points_until(@pedal, singer, song_beats)
+}
+
+// However long the pedal ran, it would sound no chord that the finale leaves out.
+pub proof fn every_chord_is_in_the_finale(pedal: Pedal, beat: Size) {
+  claim if award_on(pedal, beat) is some(award) {
+    award_on(pedal, finale_start + beat % cycle_beats) == award
+  }
+
+  spec again = finale_start + beat % cycle_beats
+  prove every track: Track { track.slot_on(again) == track.slot_on(beat) } by { cases track }
+  prove every track: Track {
+    if pedal.sounding(track, beat) is some(held) { pedal.sounding(track, again) == held }
+  }
+}
 
 // Whether both singers have at least the totals that they had earlier.
 pub spec fn Duel.keeps_points(self, earlier: Duel) -> Bool {

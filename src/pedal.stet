@@ -62,6 +62,7 @@ pub spec fn Pedal.keeps(self, earlier: Pedal) -> Bool {
 
 pub fn Pedal.new() -> Pedal {
   claim every slot: Slot { result.at(slot) is none }
+  claim result.now() == 0
 
   Pedal { slots: [[none; 5]; 3], note_count: 0 }
 }
@@ -107,7 +108,7 @@ pub fn Pedal.record(edit self, slot: Slot, note: Note, singer: Singer) {
     if other != slot { @at(other) == (old self).at(other) }
   }
 
-  claim @now() == (old self).now() + bar_beats
+  claim @now() == (old self).now() + 5
 
   @slots[Int(slot.track)][slot.step] = Recording { note, singer, recorded_at: @now() }
   @note_count += 1

@@ -2,9 +2,9 @@
 part minimax
 
 import random
-import ./duel { Duel, Move, song_beats }
-import ./pedal { Track }
-import ./scoring { points_on }
+import ./duel { Duel, Move, every_chord_is_in_the_finale, finale_start, song_beats }
+import ./pedal { Track, cycle_beats }
+import ./scoring { award_on, points_on }
 
 // How many turns the computer looks ahead, counting its own.
 pub type Depth = Int where 1 <= it <= 12
@@ -25,6 +25,10 @@ pub fn worth(duel: Duel, move: Move) -> Int {
   claim never panics
   claim result == duel.after(move).secured(duel.turn) - duel.secured(duel.turn)
   claim 0 <= result <= most_points
+  claim every beat in 0..song_beats {
+    result
+      >= points_on(duel.after(move).pedal, duel.turn, beat) - points_on(duel.pedal, duel.turn, beat)
+  }
 
   next = duel.after(move)
   var total = 0
@@ -50,6 +54,27 @@ pub fn worth(duel: Duel, move: Move) -> Int {
 
 // However late a note is recorded, what's left of the song has every alignment of the loops.
 pub proof fn a_whole_cycle_remains(duel: Duel) { claim song_beats - duel.pedal.now() >= 3 * 4 * 5 }
+
+// No chord that a move completes is too far off to count in its worth.
+pub proof fn no_chord_is_overlooked(duel: Duel, move: Move, beat: Size) {
+  require duel.is_legal(move), award_on(duel.pedal, beat) is none
+  claim worth(duel, move) >= points_on(duel.after(move).pedal, duel.turn, beat)
+
+  spec next = duel.after(move)
+  spec again = finale_start + beat % cycle_beats
+  every_chord_is_in_the_finale(next.pedal, beat)
+  prove move.slot.track.slot_on(again) == move.slot.track.slot_on(beat) by { cases move.slot.track }
+  if move.slot.track.slot_on(beat) == move.slot {
+    prove points_on(duel.pedal, duel.turn, again) == 0
+    prove worth(duel, move) >= points_on(next.pedal, duel.turn, again)
+  } else {
+    prove every track: Track {
+      next.pedal.sounding(track, beat) == duel.pedal.sounding(track, beat)
+    }
+
+    prove award_on(next.pedal, beat) is none
+  }
+}
 
 // `margin` is how many more points than their opponent the mover wins.
 data Choice { move: Move, margin: Int }
