@@ -49,6 +49,7 @@ spec fn Session.follows(self, earlier: Duel) -> Bool {
 
 pub fn Session.new(take duel: Duel, level: Level, seed: Int) -> Session {
   claim result.duel == duel and result.level == level and result.seed == seed
+  claim result.is_finished() == duel.is_over()
 
   Session { duel, level, seed }
 }
@@ -57,6 +58,7 @@ pub fn Session.is_finished(self) -> Bool { @has_quit or @duel.is_over() }
 
 pub fn Session.start(edit self) -> Text {
   claim @awaits_player() and @follows(old @duel)
+  claim if not (old self).is_finished() { @is_finished() == @duel.is_over() }
 
   "{rules}\n\n{@advance()}"
 }
@@ -72,6 +74,11 @@ pub fn Session.respond(edit self, line: Str) -> Text {
     @duel == old @duel
   }
 
+  // Only the last note or `quit` ends the game.
+  claim if not (old self).is_finished() {
+    @is_finished() == (@duel.is_over() or commands.parse(line) returns :quit)
+  }
+
   @run(commands.parse(line)) catch e {
     match e {
       Mistake(mistake) => mistake.message
@@ -81,6 +88,8 @@ pub fn Session.respond(edit self, line: Str) -> Text {
 }
 
 pub fn Session.quit(edit self) -> Text {
+  claim @is_finished() and @duel == old @duel
+
   @has_quit = true
   "You leave the song unfinished."
 }
