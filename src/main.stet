@@ -17,6 +17,8 @@ data Options {
 Options is cli.Cli { level as "--level" }
 
 fn main() -> u8 {
+  claim never panics except ["deep recursion"]
+
   options = cli.read<Options>("loop-duel") catch e { return cli.report(e) }
   seed = options.seed else Random.below(fresh_seeds)
   var session =

@@ -114,11 +114,18 @@ fn ranked(duel: Duel, moves: [Move]) -> List<Choice> {
   choices
 }
 
+// Each turn shifts the search's window by a move's worth, so it leaves room for `depth` of those.
+spec fn is_window(floor: Int, ceiling: Int, depth: Depth) -> Bool {
+  limit = 2 * unbounded - depth * most_points
+  floor < ceiling and -limit <= floor and ceiling <= limit
+}
+
 // Negamax with alpha-beta pruning. The margin is exact if it's between `floor` and `ceiling`, and
 // otherwise it's only a bound. Ties go to the earlier move, so the ranking also settles those.
 fn search(duel: Duel, moves: [Move], depth: Depth, floor: Int, ceiling: Int) -> Choice? {
   proved require every move: Move { moves.has(move) == duel.is_legal(move) }
-  proved require moves.is_empty() == duel.is_over(), floor < ceiling
+  proved require moves.is_empty() == duel.is_over(), is_window(floor, ceiling, depth)
+  decreases (depth, 1)
   claim (result is none) == duel.is_over()
   claim if result is some(found) {
     duel.is_legal(found.move) and is_possible(found.margin, depth)
@@ -170,7 +177,8 @@ fn search(duel: Duel, moves: [Move], depth: Depth, floor: Int, ceiling: Int) -> 
 // A ranked move's margin once the opponent has answered it, which is exact in the same range.
 fn margin_after_reply(duel: Duel, choice: Choice, depth: Depth, floor: Int, ceiling: Int) -> Int {
   proved require duel.is_legal(choice.move) and choice.margin == worth(duel, choice.move)
-  proved require depth > 1, floor < ceiling
+  proved require depth > 1, is_window(floor, ceiling, depth)
+  decreases (depth, 0)
   claim is_possible(result, depth)
   claim if result > floor { margin_of(duel, choice.move, depth) >= result }
   claim if result < ceiling { margin_of(duel, choice.move, depth) <= result }

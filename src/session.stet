@@ -57,6 +57,7 @@ pub fn Session.new(take duel: Duel, level: Level, seed: Int) -> Session {
 pub fn Session.is_finished(self) -> Bool { @has_quit or @duel.is_over() }
 
 pub fn Session.start(edit self) -> Text {
+  claim terminates
   claim @awaits_player() and @follows(old @duel)
   claim if not (old self).is_finished() { @is_finished() == @duel.is_over() }
 
@@ -65,6 +66,7 @@ pub fn Session.start(edit self) -> Text {
 
 pub fn Session.respond(edit self, line: Str) -> Text {
   proved require @awaits_player()
+  claim terminates
   claim @awaits_player()
 
   // A legal move is played and answered. Any other line leaves the duel as it was.
