@@ -1,4 +1,4 @@
-import ./games { placing }
+import ./games { every_move_typed, placing, typed }
 
 expect parse("  g\t5   5 ") == :record(placing(:g, :five, 4))
 expect parse(each("", " ", "board")) == :board
@@ -19,4 +19,21 @@ test "a step has to be in its loop" {
 
 test "every move can be typed" (move: Move) {
   expect parse("{move.note.letter} {move.slot.track.length} {move.slot.step + 1}") == :record(move)
+}
+
+// A recorded note can't be taken back, so a slip of the finger mustn't be guessed at.
+test "a line is only a move if it names that note, loop and step" {
+  letter = each("E", "B", "Eb", "F#", "EE", "Am", "H", "4")
+  length = each("3", "5", "2", "6", "0", "-3", "34", "4x", "4.5")
+  position = each("1", "3", "5", "0", "6", "12", "2x", "1.5")
+  line = "{letter} {length} {position}"
+  if every_move_typed().has(line) {
+    expect parse(line) is :record(move) and typed(move) == line
+  } else {
+    expect parse(line) fails _
+  }
+}
+
+test "a line that only looks like quit doesn't end the game" {
+  expect parse(each("q 4 2", "quit 4", "quite", "qq", "e q")) fails _
 }
