@@ -21,6 +21,26 @@ test "the board shows the loops, how they'll slide, and both hands" {
     """
 }
 
+test "on every turn, the board shows what's recorded and what's coming up" (seed: Int) {
+  for turns in 0..12 {
+    duel = random_duel(seed, turns)
+    lines = board(duel).lines().map(line => line.words().map(word => "{word}"))
+    beats = List.filled_by(15, ahead => 5 * turns + ahead)
+    expect lines[0].join(" ") == "=== Turn {turns + 1} of 12 ==="
+    expect lines[7][1..] == beats.map(beat => "{beat + 1}")
+    for at, track in Track.all {
+      cards = List.filled_by(track.length, step => duel.pedal.at(Slot { track, step }).map(card))
+      expect lines[2 + at][1..=track.length].join(" ")
+        == cards.map(shown => shown else ".").join(" ")
+      steps = beats.map(beat => beat % track.length)
+      expect lines[8 + at][1..] == steps.map(step => cards[step] else "{step + 1}")
+    }
+
+    expect lines[11][1..]
+      == beats.map(beat => "{award_on(duel.pedal, beat)?.chord.symbol else "."}")
+  }
+}
+
 test "the board fits 80 columns" (seed: Int) {
   for turns in 0..12 {
     expect board(random_duel(seed, turns)).lines().all(line => line.char_count() <= 80)

@@ -32,3 +32,12 @@ test "the staff, the parts and the points all show what was recorded" (seed: Int
     expect (column[15].trim().to_int() else 0) == points_on(pedal, :rival, beat)
   }
 }
+
+test "the key and the labels say whose notes, which pitch and whose points" {
+  printed = sheet(random_duel(1, 12).pedal)
+  lines = printed.lines()
+  expect lines[1] == "O is your note, X is Echo's, and * is both of you in unison."
+  top = 3 + 17 * each(0..4)
+  labels = lines[top..top + 16].map(line => line.first_bytes(6).trim())
+  expect labels.join(",") == "beat,chord,,,D,C,B,A,G,F,E,3-loop,4-loop,5-loop,You,Echo"
+}
