@@ -21,3 +21,4 @@
 - A hint looks as far ahead as Echo does at the chosen level. Hints and tries are free and unlimited.
 - Commands ignore case and extra spaces. An empty line shows the board, `?` is `help` and `q` is `quit`.
 - `quit`, or the end of the input, leaves the song with no winner and no sheet music, and exits with 0. Input that can't be read exits with 1, and a wrong option with 2.
+- Output that can't be written is reported when the game ends, which then exits with 101. A closed pipe ends it quietly with 141.

@@ -49,3 +49,17 @@ status=0
 timeout 30 "$PROGRAM" --seed 7 <. >game 2>complaint || status=$?
 test $status = 1
 grep -q '^loop-duel: ' complaint
+
+if [[ -w /dev/full ]]; then
+  echo "output that's lost is reported, and exits with 101"
+  status=0
+  timeout 30 "$PROGRAM" --seed 7 </dev/null >/dev/full 2>complaint || status=$?
+  test $status = 101
+  grep -q 'standard output' complaint
+fi
+
+echo "a closed pipe ends the game quietly with 141"
+status=0
+timeout 30 "$PROGRAM" --seed 7 <noise 2>complaint | head -n 1 >game || status=$?
+test $status = 141
+test ! -s complaint
