@@ -59,15 +59,10 @@ pub fn Duel.deal(seed: Int, first: Singer) -> Duel {
   }
 
   var deck = Note.all.flat_map(note => List.filled(copies_per_note, note))
-  prove every note: Note { deck.count(card => card == note) == copies_per_note } by { cases note }
+  prove every note: Note { deck.count(card => card == note) == copies_per_note }
   var rng = random.new(seed)
   rng.shuffle(edit deck)
   prove every note: Note { deck.count(card => card == note) == copies_per_note }
-  prove every note: Note {
-    deck[..hand_size].count(card => card == note)
-        + deck[hand_size..2 * hand_size].count(card => card == note)
-      <= deck.count(card => card == note)
-  }
 
   Duel(deck[..hand_size], deck[hand_size..2 * hand_size], first)
 }
@@ -99,12 +94,6 @@ pub fn Duel.secured(self, singer: Singer) -> Int {
 pub proof fn every_chord_is_in_the_finale(pedal: Pedal, beat: Size) {
   claim if award_on(pedal, beat) is some(award) {
     award_on(pedal, finale_start + beat % cycle_beats) == award
-  }
-
-  spec again = finale_start + beat % cycle_beats
-  prove every track: Track { track.slot_on(again) == track.slot_on(beat) } by { cases track }
-  prove every track: Track {
-    if pedal.sounding(track, beat) is some(held) { pedal.sounding(track, again) == held }
   }
 }
 

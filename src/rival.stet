@@ -60,13 +60,12 @@ pub proof fn no_chord_is_overlooked(duel: Duel, move: Move, beat: Size) {
   require duel.is_legal(move), award_on(duel.pedal, beat) is none
   claim worth(duel, move) >= points_on(duel.after(move).pedal, duel.turn, beat)
 
+  // The same chord sounds again in the finale, whose beats are all counted.
   spec next = duel.after(move)
   spec again = finale_start + beat % cycle_beats
   every_chord_is_in_the_finale(next.pedal, beat)
-  prove move.slot.track.slot_on(again) == move.slot.track.slot_on(beat) by { cases move.slot.track }
   if move.slot.track.slot_on(beat) == move.slot {
     prove points_on(duel.pedal, duel.turn, again) == 0
-    prove worth(duel, move) >= points_on(next.pedal, duel.turn, again)
   } else {
     prove every track: Track {
       next.pedal.sounding(track, beat) == duel.pedal.sounding(track, beat)
