@@ -4,6 +4,9 @@
 - **When do beats score?** The spec doesn't say. In one 60-beat cycle every three steps from different loops meet exactly once, so if only the finished choir scored, it wouldn't matter which step a note took. So the pedal runs during play, five beats after each turn, and the finished choir then sings one whole cycle. All 120 beats score.
 - **Who are the two rivals?** Taken to be one person and the computer.
 - **Is the "printed score" music or points?** Taken to be both: sheet music on standard output, with each beat's points under it.
+- **Should the printed score add up to the result?** It shows only the finale, so its points leave out those won during play, and it doesn't say so. It could start with the points brought forward, or show all 120 beats.
+- **May a very long line be refused?** The spec sets no limit, so there's none. A line takes up to about 12 times its size in memory, and an endless one uses it all. A limit of a few kilobytes would prevent that.
+- **Should the game stop as soon as its output is lost?** On a full disk it goes on taking moves, and reports the loss at the end. It could stop at the first prompt that can't be written.
 
 ## Rules that must always hold
 1. Once I record a note, it sounds every time its loop comes round to it, and on no other beat.

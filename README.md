@@ -9,7 +9,8 @@ around it. At the end you get the finished choir as sheet music.
     tmp/main --level hard --seed 7 --lead
 
 `--level` is `easy`, `normal` or `hard`, at which Echo looks 1, 2 or 4 turns ahead. `--seed` repeats
-a game. Echo goes first unless you `--lead`, which is harder, since the last note is the newest.
+a deal, and with the same options and moves, a whole game. Echo goes first unless you `--lead`, which
+is harder, since the last note is the newest.
 
 ## How to play
 Each singer has seven cards, face up, and plays six. Type `E 4 2` to record your E in the four-beat
@@ -38,11 +39,14 @@ The notes and the points:
 - A beat has a winner exactly when its three notes form a listed chord. That's the owner of the newest
   one, who gets the chord's points. No beat scores for both singers.
 - A move never changes the outcome of a beat that has been played, or of a chord that's still to come.
+- A singer's points are those of the beats played so far, five for each turn, and at the end those of
+  all 120. Any chord that the pedal would ever sound is heard in the finale.
 - A singer's points never fall, and nor does their sum with the points to come, whatever you type.
   The points to come are never negative, and none are left at the end.
 - A move adds nothing to what the opponent will have at the end.
 
 The turns:
+- Each singer is dealt seven cards, and no more than three of any note are dealt in all.
 - A move is accepted exactly when the song isn't over, the card is in the mover's hand and the step
   is free. It records that note, spends only that card and passes the turn. A refused move changes
   nothing.
@@ -50,21 +54,27 @@ The turns:
 - Your lines are only taken on your own turn. One that's read as a legal move plays that move, and
   Echo answers with exactly one move of its own, unless the song is over. Any other line leaves the
   notes, the hands and the turn as they were.
+- A line ends the game exactly when it's read as `quit` or leads to the last note.
 
 Echo:
 - The value that Echo gives a legal move is exactly what it adds to the mover's points over the whole
-  song, of which at least one full cycle is always left.
+  song, of which at least one full cycle is always left. No chord that it completes is too far off
+  to count.
 - Echo's move is always legal, and is the best by plain minimax over those values, looking as far
   ahead as the game's level says. Among equally good moves, none scores more itself.
 
-The proofs are about the game's state. They start after the options and each line have been read, and
-stop before anything is turned into text. They don't rule out a crash, or say how long Echo thinks.
+The whole program:
+- No option or line makes it crash, as long as memory and stack don't run out, and Stet's libraries do
+  what they claim. A line is held in memory whole, so an endless one does use it up.
+- Working out the answer to a line always comes to an end, Echo's search included.
+
+Apart from those two, the proofs are about the game's state. They start after the options and each line
+have been read, and stop before anything is turned into text.
 
 ## What's only tested
-- The list of chords and their points, and the deal. That each hand is dealt seven cards is also
-  checked as the game starts.
-- Which beats the running and final totals cover: five for each turn, and then the finale's 60. They're
-  compared with a model that has turning loops of tape.
+- The list of chords and their points, and that the seed shuffles the whole deck.
+- That the program plays one game from start to finish, and hands it each line that you type.
+- How long Echo thinks. The test allows a whole game 30 seconds, though no move takes much over 0.1.
 - That `--level`, `--seed` and `--lead` reach the game, and that the levels look 1, 2 and 4 turns ahead.
 - That the seed settles Echo's remaining ties.
 - That a hint is the move that Echo would make at that level, and that a hint and `try` show what the
