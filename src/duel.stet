@@ -2,8 +2,7 @@
 import random
 import ./music { Note }
 import ./pedal {
-  Pedal, Recording, Singer, Slot, Track, bar_beats, cycle_beats, is_full_when_no_slot_is_free,
-  slot_count,
+  Pedal, Recording, Singer, Slot, bar_beats, cycle_beats, is_full_when_no_slot_is_free, slot_count,
 }
 import ./scoring { award_on, only_the_recorder_gains, points_on, points_until, totals_never_fall }
 
