@@ -89,6 +89,15 @@ pub fn Duel.secured(self, singer: Singer) -> Int {
   points_until(@pedal, singer, song_beats)
 }
 
+// What a singer wins before the finale, which includes the bar after the last turn.
+pub fn brought_forward(pedal: Pedal, singer: Singer) -> Int {
+  points_until(pedal, singer, finale_start)
+}
+
+pub fn won_in_finale(pedal: Pedal, singer: Singer) -> Int {
+  points_until(pedal, singer, song_beats) - brought_forward(pedal, singer)
+}
+
 // However long the pedal ran, it would sound no chord that the finale leaves out.
 pub proof fn every_chord_is_in_the_finale(pedal: Pedal, beat: Size) {
   claim if award_on(pedal, beat) is some(award) {

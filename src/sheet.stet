@@ -1,5 +1,6 @@
-// The printed score: one whole cycle of the finished choir, on a treble staff.
-import ./duel { finale_start, song_beats }
+// The printed score: one whole cycle of the finished choir, on a treble staff, and the points won
+// before it and in it.
+import ./duel { brought_forward, finale_start, song_beats, won_in_finale }
 import ./grid { card, cell, label_width, loop_name, name_of, page }
 import ./music { Note }
 import ./pedal { Pedal, Singer, Track, bar_beats }
@@ -29,16 +30,25 @@ table note_head(by_player: Bool, by_rival: Bool) -> Str {
 }
 
 pub fn sheet(pedal: Pedal) -> Text {
+  before = tally(singer => brought_forward(pedal, singer))
+  during = tally(singer => won_in_finale(pedal, singer))
   var lines: List<Text> = [
     "=== The finished choir: treble staff, 5/4 time, repeat forever ===",
     "O is your note, X is Echo's, and * is both of you in unison.",
+    "Brought forward from beats 1 to {finale_start}: {before}.",
   ]
   for start in finale_start..song_beats by system_beats {
     lines.push("")
     lines.append(system(pedal, start))
   }
 
+  lines.push("")
+  lines.push("Won in the finale, beats {finale_start + 1} to {song_beats}: {during}.")
   page(lines)
+}
+
+fn tally(points_of: fn(Singer) -> Int) -> Text {
+  "You {points_of(:player)}, Echo {points_of(:rival)}"
 }
 
 // One line of the music, with chords above the staff, and each loop's part and the points below it.

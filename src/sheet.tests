@@ -5,10 +5,10 @@ import ./pedal { Slot }
 test "the staff, the parts and the points all show what was recorded" (seed: Int) {
   pedal = random_duel(seed, 12).pedal
   lines = sheet(pedal).lines().map(line => line.pad_end(80).char_list())
-  expect lines.size == 2 + 4 * 17
+  expect lines.size == 3 + 4 * 17 + 2
   expect lines.all(line => line.size == 80)
   for beat in 60..120 {
-    top = 3 + (beat - 60) / 15 * 17
+    top = 4 + (beat - 60) / 15 * 17
     left = 8 + beat % 15 * 4 + beat % 15 / 5
     column = lines[top..top + 16].map(line => "{line[left]}{line[left + 1]}{line[left + 2]}")
     expect column[0].trim() == "{beat + 1}"
@@ -37,7 +37,7 @@ test "the key and the labels say whose notes, which pitch and whose points" {
   printed = sheet(random_duel(1, 12).pedal)
   lines = printed.lines()
   expect lines[1] == "O is your note, X is Echo's, and * is both of you in unison."
-  top = 3 + 17 * each(0..4)
+  top = 4 + 17 * each(0..4)
   labels = lines[top..top + 16].map(line => line.first_bytes(6).trim())
   expect labels.join(",") == "beat,chord,,,D,C,B,A,G,F,E,3-loop,4-loop,5-loop,You,Echo"
 }
