@@ -97,6 +97,35 @@ test "the last note is followed by the finale, the sheet music and the verdict" 
   expect reply.ends_with("{playback.finale(duel.pedal)}\n\n{sheet(duel.pedal)}\n\n{verdict}")
 }
 
+// Adds up each "+3" on the lines that name a singer.
+fn plus_points(text: Str, name: Str) -> Int {
+  text.lines()
+    .filter(line => line.words().has(name))
+    .sum(line => line.words().filter_map(word => word.strip_prefix("+")?.to_int()).sum())
+}
+
+// Goes only by what's printed, as a player who kept the pages would.
+test "the sheet's totals are the points announced and those under the music, and make the verdict" (
+  seed: Int,
+) {
+  var session = Session(Duel.deal(seed, each(Singer.all)), :easy, seed)
+  var printed = session.start()
+  for line in every_move_typed() {
+    if not session.is_finished() { printed.add("\n{session.respond(line)}") }
+  }
+
+  (play, some(finale)) = printed.cut_text("=== Finale") else panic("there's no finale")
+  (_, some(score)) = finale.cut_text("=== The finished choir") else panic("there's no sheet")
+  before = (plus_points(play, "You"), plus_points(play, "Echo"))
+  during = (plus_points(score, "You"), plus_points(score, "Echo"))
+  expect score.lines()[2] == "Brought forward from beats 1 to 60: You {before.0}, Echo {before.1}."
+  expect score.lines().last_items(3) == [
+    "Won in the finale, beats 61 to 120: You {during.0}, Echo {during.1}.",
+    "",
+    playback.verdict(before.0 + during.0, before.1 + during.1),
+  ]
+}
+
 test "playing a hint wins the points that it names" (seed: Int) {
   var session = Session(Duel.deal(seed, :player), :easy, seed)
   while not session.is_finished() {
