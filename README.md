@@ -2,7 +2,8 @@
 
 A musical placement game for the terminal. You and the computer, Echo, record note cards into loops
 of three, four and five beats. Every note returns forever, and helps whoever later completes a chord
-around it. At the end you get the finished choir as sheet music.
+around it. At the end you get the finished choir as sheet music, with the points that make up the
+result.
 
     stet build
     tmp/main
@@ -15,7 +16,8 @@ is harder, since the last note is the newest.
 ## How to play
 Each singer has seven cards, face up, and plays six. Type `E 4 2` to record your E in the four-beat
 loop, on step 2. The pedal plays five beats after each turn. When all twelve steps are filled, the
-choir sings a finale of one whole 60-beat cycle, and the singer with more points wins.
+choir sings a finale of one whole 60-beat cycle, and the singer with more points wins. The sheet music
+shows the finale, with the points brought forward from play above it, and those won in it below.
 
 Whenever the three notes on a beat make one of these chords, the owner of the newest note scores.
 
@@ -43,6 +45,8 @@ The notes and the points:
   all 120. Any chord that the pedal would ever sound is heard in the finale.
 - A singer's points never fall, and nor does their sum with the points to come, whatever you type.
   The points to come are never negative, and none are left at the end.
+- A singer's points brought forward are those of beats 1 to 60, each bar counting what it won when it
+  was played. Their points for the finale are those of beats 61 to 120. The two add up to their result.
 - A move adds nothing to what the opponent will have at the end.
 
 The turns:
@@ -80,4 +84,5 @@ have been read, and stop before anything is turned into text.
 - That a hint is the move that Echo would make at that level, and that a hint and `try` show what the
   move really wins.
 - Reading commands, quitting and the exit codes.
-- All that's printed, including the board, the verdict and the sheet music.
+- All that's printed, including the board, the verdict and the sheet music. That covers the sheet's two
+  lines of totals, and that they match the announcements, the rows under the music and the verdict.

@@ -91,11 +91,22 @@ pub fn Duel.secured(self, singer: Singer) -> Int {
 
 // What a singer wins before the finale, which includes the bar after the last turn.
 pub fn brought_forward(pedal: Pedal, singer: Singer) -> Int {
+  claim result == range_list(0, 60).sum(beat => points_on(pedal, singer, beat))
+
   points_until(pedal, singer, finale_start)
 }
 
 pub fn won_in_finale(pedal: Pedal, singer: Singer) -> Int {
+  claim result == range_list(60, 120).sum(beat => points_on(pedal, singer, beat))
+
   points_until(pedal, singer, song_beats) - brought_forward(pedal, singer)
+}
+
+// No point of the result is left off the printed score, or counted twice.
+pub proof fn the_score_adds_up(duel: Duel, singer: Singer) {
+  require duel.is_over()
+  claim brought_forward(duel.pedal, singer) + won_in_finale(duel.pedal, singer)
+    == duel.points(singer)
 }
 
 // However long the pedal ran, it would sound no chord that the finale leaves out.
@@ -230,4 +241,22 @@ pub proof fn a_move_wins_the_opponent_nothing(duel: Duel, move: Move) {
   } by {
     only_the_recorder_gains(duel.pedal, next.pedal, move.slot, duel.turn, beat)
   }
+}
+
+// Each turn adds just what its own bar won when it was played, and after the last turn's bar, that
+// running total is what's brought forward.
+pub proof fn every_bar_is_brought_forward(duel: Duel, move: Move, singer: Singer) {
+  require duel.is_legal(move)
+
+  spec next = duel.after(move)
+  spec bar = range_list(duel.pedal.now(), next.pedal.now())
+  claim duel.points(singer) + bar.sum(beat => points_on(next.pedal, singer, beat))
+    == if next.is_over() { brought_forward(next.pedal, singer) } else { next.points(singer) }
+
+  // The new note can't change what was announced for an earlier bar.
+  prove every beat in 0..duel.pedal.now() {
+    points_on(next.pedal, singer, beat) == points_on(duel.pedal, singer, beat)
+  }
+
+  prove points_until(next.pedal, singer, duel.pedal.now()) == duel.points(singer)
 }
