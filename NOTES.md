@@ -9,6 +9,9 @@
 6. The computer values a note over the whole combined cycle, and not just the next few beats.
 7. On the printed score, each singer's points brought forward are those announced during play, and their points for the finale are the sum of their row under the music.
 8. Those two numbers add up to the singer's points in the verdict.
+9. A match is fair. Each singer gets each hand once, in the same seat, so following every hint always draws the match.
+10. A singer's total in a match is the sum of their songs, and never falls. A finished song's row is its verdict, and never changes.
+11. A line typed between songs never records a note of mine or skips a song.
 
 ## Other rules
 - The rivals are one person and the computer.
@@ -21,6 +24,16 @@
 - The printed score is both music and points. The music shows just the finale, beats 61 to 120.
 - Directly under its legend, the score gives the points brought forward from beats 1 to 60, which include the bar after the last turn. Between the music and the verdict, with a blank line on each side, it gives those won in the finale. Both lines name You first, and appear even when a number is 0.
 - A typed line has no limit on its length.
-- Commands ignore case and extra spaces. An empty line shows the board, `?` is `help` and `q` is `quit`.
-- `quit`, or the end of the input, leaves the song with no winner and no sheet music, and exits with 0. Input that can't be read exits with 1, and a wrong option with 2.
+- Commands ignore case and extra spaces. During a song, an empty line shows the board. `?` is `help` and `q` is `quit`.
+- `quit`, or the end of the input, leaves the song or the match with no winner and no more sheet music, and exits with 0. Input that can't be read exits with 1, and a wrong option with 2.
 - Output that can't be written is reported when the game ends, which then exits with 101. A closed pipe ends it quietly with 141.
+
+## Other rules of a match
+- `--match N` plays 1 to 9 deals. The first has the game's seed, and each later one the next number. Any other N, or a last seed too large for `--seed`, is a wrong option, whose error names `--match`.
+- A deal's first song is the single game for its seed, `--level` and `--lead`. Its second swaps the hands and the seats. Every song starts with empty loops and no points, and the deal's seed settles ties in both.
+- The title gives the number of songs. The rules are printed once, and they and `help` list `score`. Outside a match, `score` isn't a command.
+- Each song has a heading with its number and seed, which says if the hands are swapped.
+- The standings follow each verdict, and `score` shows them at any prompt, for free. They have a row for each song begun, and the totals. A song in progress is marked "so far", and counts the points won, and not those to come.
+- Total points decide the match, however many songs each singer won. Equal totals are a draw.
+- After every song but the last, the game waits. An empty line, or one of only spaces or tabs, starts the next song. `score`, `help` and `quit` work, and any other line, even a move or `board`, only gets a reminder.
+- Leaving a match prints the standings, and then its own farewell in place of the song's.
