@@ -66,6 +66,13 @@ pub fn Duel.deal(seed: Int, first: Singer) -> Duel {
   Duel(deck[..hand_size], deck[hand_size..2 * hand_size], first)
 }
 
+// The same deal, with each singer in the other's seat and holding the other's cards.
+pub fn Duel.swapped(self) -> Duel {
+  proved require @pedal == Pedal()
+
+  Duel { pedal: @pedal, turn: @turn.other(), hands: [@hand(:rival), @hand(:player)] }
+}
+
 pub fn Duel.hand(self, singer: Singer) -> Hand { @hands[Int(singer)] }
 
 pub fn Duel.is_over(self) -> Bool { @pedal.is_full() }
