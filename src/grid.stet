@@ -9,6 +9,10 @@ pub table name_of(singer: Singer) -> Str {
   :rival  => "Echo"
 }
 
+pub fn tally(points_of: fn(Singer) -> Int) -> Text {
+  "You {points_of(:player)}, Echo {points_of(:rival)}"
+}
+
 pub fn loop_name(track: Track) -> Text { "{track.length}-loop" }
 
 // The brackets say whose cards these are.

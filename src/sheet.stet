@@ -1,7 +1,7 @@
 // The printed score: one whole cycle of the finished choir, on a treble staff, and the points won
 // before it and in it.
 import ./duel { brought_forward, finale_start, song_beats, won_in_finale }
-import ./grid { card, cell, label_width, loop_name, name_of, page }
+import ./grid { card, cell, label_width, loop_name, name_of, page, tally }
 import ./music { Note }
 import ./pedal { Pedal, Singer, Track, bar_beats }
 import ./scoring { award_on, points_on }
@@ -45,10 +45,6 @@ pub fn sheet(pedal: Pedal) -> Text {
   lines.push("")
   lines.push("Won in the finale, beats {finale_start + 1} to {song_beats}: {during}.")
   page(lines)
-}
-
-fn tally(points_of: fn(Singer) -> Int) -> Text {
-  "You {points_of(:player)}, Echo {points_of(:rival)}"
 }
 
 // One line of the music, with chords above the staff, and each loop's part and the points below it.
