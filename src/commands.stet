@@ -3,7 +3,7 @@ import ./duel { Move }
 import ./music { Note }
 import ./pedal { Slot, Track }
 
-pub type Command = record(Move) | forecast(Note) | hint | board | help | quit
+pub type Command = record(Move) | forecast(Note) | hint | board | score | help | quit
 
 pub table Mistake | message: Str {
   unknown         | "Type a note, a loop and a step, as in E 4 2, or type help."
@@ -21,6 +21,7 @@ pub fn parse(line: Str) -> Command {
     ["try", letter] => :forecast(parse_note(letter))
     ["try", ..] => fail Mistake.try_what
     ["hint"] => :hint
+    ["score"] => :score
     ["help"] | ["?"] => :help
     ["quit"] | ["q"] => :quit
     else => :record(parse_move(words))

@@ -5,6 +5,7 @@ expect parse(each("", " ", "board")) == :board
 expect parse(each("QUIT", "q")) == :quit
 expect parse(each("help", "?")) == :help
 expect parse(" Hint") == :hint
+expect parse(" SCORE ") == :score
 expect parse("Try A") == :forecast(:a)
 expect parse("try E 4") fails :try_what
 expect parse("E 4") fails :unknown

@@ -6,7 +6,8 @@ import ./playback
 import ./rival { Level }
 import ./sheet { sheet }
 
-const rules = """
+// The rules up to their last line, above which a match lists one more command.
+pub const briefing = """
   You and Echo take turns recording note cards into loops of 3, 4 and 5 beats.
   A note returns each time its loop comes round, forever, so the loops slide
   against one another. Whenever the three notes on a beat make a listed chord,
@@ -20,8 +21,9 @@ const rules = """
     try E       see what your E would win on each free step
     hint        ask what Echo would do in your place
     board       show the loops again: [E] is yours, and (E) is Echo's
-    help, quit
   """
+
+const rules = "{briefing}\n  help, quit"
 
 table explain(refusal: Refusal) -> Str {
   :song_over   => "The song is over."
@@ -29,7 +31,7 @@ table explain(refusal: Refusal) -> Str {
   :slot_taken  => "That step already has a note, and notes are never erased."
 }
 
-pub type Session { duel: Duel, level: Level, seed: Int, has_quit: Bool = false }
+pub type Session { pub readonly duel: Duel, level: Level, seed: Int, has_quit: Bool = false }
   // Whatever is typed, no note is lost, no points are taken away, and the level stays as chosen.
   claim every method { @duel.pedal.keeps((old @duel).pedal) }
   claim every method { @duel.keeps_points(old @duel) }
@@ -115,6 +117,7 @@ fn Session.run(edit self, command: Command) -> Text {
     }
     :hint => @hint()
     :board => board(@duel)
+    :score => fail Mistake.unknown  // Only a match has this command.
     :help => rules
     :quit => @quit()
   }
@@ -133,7 +136,7 @@ fn Session.play(edit self, move: Move) -> Text {
 }
 
 // Lets Echo move if it's Echo's turn, and then shows the board or the ending.
-fn Session.advance(edit self) -> Text {
+pub fn Session.advance(edit self) -> Text {
   claim @awaits_player() and @follows(old @duel)
 
   var report = ""

@@ -20,6 +20,7 @@ test "a mistake is explained, and doesn't cost the turn" {
   var session = Session(opening(), :easy, 0)
   expect session.respond("B 5 1") == "That note isn't in your hand."
   expect session.respond("G 4 1") == "That step already has a note, and notes are never erased."
+  expect session.respond("score") == "Type a note, a loop and a step, as in E 4 2, or type help."
   expect session.respond("G 4 5") == "A loop's steps go from 1 up to its length."
   expect session == Session(opening(), :easy, 0)
 }

@@ -1,0 +1,128 @@
+import ./games { every_move_typed, typed }
+import ./pedal { Singer }
+import ./playback
+import ./schedule { Deals }
+
+const reminder = "Press Enter for the next song, or type quit."
+
+fn started(seed: Int, deals: Deals, first: Singer = :rival, level: Level = :easy) -> Match {
+  var game = Match(Schedule.of(seed, deals, first) else panic("the seeds fit"), level)
+  _ = game.start()
+  game
+}
+
+// Plays the rest of a song, and returns the last reply.
+fn finish_song(edit game: Match) -> Text {
+  var reply = ""
+  for line in every_move_typed() {
+    if not game.song.duel.is_over() { reply = game.respond(line) }
+  }
+
+  reply
+}
+
+test "each song is a heading and then a single game, with the deal's seed and the match's level" {
+  (first, level) = (each(Singer.all), each(Level.easy, Level.normal))
+  var game = Match(Schedule.of(-1, 2, first) else panic("the seeds fit"), level)
+  for at, (heading, seed, opening) in [
+    ("{rules}\n\n=== Song 1 of 4: seed -1 ===", -1, Duel.deal(-1, first)),
+    ("=== Song 2 of 4: seed -1, hands swapped ===", -1, Duel.deal(-1, first).swapped()),
+    ("=== Song 3 of 4: seed 0 ===", 0, Duel.deal(0, first)),
+    ("=== Song 4 of 4: seed 0, hands swapped ===", 0, Duel.deal(0, first).swapped()),
+  ] {
+    var single = Session(opening, level, seed)
+    begun = if at == 0 { game.start() } else { game.respond("") }
+    expect begun == "{heading}\n\n{single.advance()}"
+    for line in every_move_typed().flat_map(move => ["hint", "try E", "", "board", move]) {
+      reply = game.respond(line)
+      var expected = single.respond(line)
+      if single.is_finished() { expected.add("\n\n{standings(game.songs())}") }
+      if single.is_finished() and at == 3 { expected.add("\n\n{outcome(game.songs())}") }
+      expect reply == expected
+      if single.is_finished() { break }
+    }
+
+    expect game.is_between_songs() == (at < 3) and game.is_finished() == (at == 3)
+  }
+}
+
+test "score and help work in a song and after it, and cost nothing" {
+  var game = started(11, 1)
+  if each(false, true) { _ = finish_song(edit game) }
+  before = game
+  expect game.respond(each("score", " SCORE ")) == standings([game.song.duel])
+  expect game.respond(each("help", "Help ", "?")).ends_with("""
+      board       show the loops again: [E] is yours, and (E) is Echo's
+      score       show the match so far
+      help, quit
+    """)
+  expect game == before
+}
+
+test "quit works in a song and after it, and names no winner" {
+  var game = started(11, 1)
+  if each(false, true) { _ = finish_song(edit game) }
+  expect game.respond(each("quit", " Q"))
+    == "{standings([game.song.duel])}\n\nYou leave the match unfinished."
+  expect game.is_finished()
+}
+
+test "between songs, a blank line goes on, and any other line only gets a reminder" {
+  var game = started(11, 2)
+  _ = finish_song(edit game)
+  before = game
+  for line in every_move_typed() + ["board", "hint", "try E", "try", "y", "score 1", "\u{a0}"] {
+    expect game.respond(line) == reminder
+  }
+
+  expect game == before
+  expect game.respond(each("", "   ", " \t")).starts_with("=== Song 2 of 4")
+  expect game.respond("").starts_with("=== Turn 1 of 12")  // A second Enter doesn't skip the song.
+}
+
+test "following every hint draws the match" (seed: i32) {
+  var game = started(seed, 2, each(Singer.all), each(Level.easy, Level.normal))
+  var reply = ""
+  while not game.is_finished() {
+    if game.is_between_songs() { _ = game.respond("") }
+    (move, _) = game.respond("hint").trim_prefix("Echo would play ").cut(',')
+    reply = game.respond(move)
+    expect reply.starts_with("You recorded")
+  }
+
+  expect reply.ends_with("\n\nThe match is a draw.")
+}
+
+// The two numbers in "You 19, Echo 21."
+fn points_in(line: Str) -> (Int, Int) {
+  (_, some(rest)) = line.cut_text("You ") else panic("there are no points")
+  words = rest.words().map(word => word.trim_chars(ascii_set(",.")).to_int())
+  (words[0] else panic("it's no number"), words[2] else panic("it's no number"))
+}
+
+// Goes only by what's printed. The noise is typed among enough moves to finish every song.
+test "whatever is typed, a finished row is its verdict, and the totals add up and never fall" (
+  seed: i32,
+  noise: List<Text>,
+) {
+  var game = started(seed, 2, each(Singer.all))
+  var verdicts = List<Text>(), totals = (0, 0)
+  for line in List.filled(4, noise + every_move_typed() + noise + [""]).flat_map(lines => lines) {
+    reply = game.respond(line)
+    if reply.cut_text("\n\n=== The match ===") is (song, some(_)) {
+      (you, echo) = points_in(song.lines().last() else "")
+      verdicts.push("Song {verdicts.size + 1}: You {you}, Echo {echo}.")
+    }
+
+    shown = if game.is_finished() { standings(game.songs()) } else { game.respond("score") }
+    rows = shown.lines().filter(row => row.starts_with("Song "))
+    expect rows.filter(row => not row.contains("so far")).map(row => copy row) == verdicts
+    now = points_in(shown.lines().last() else "")
+    expect now == (rows.sum(row => points_in(row).0), rows.sum(row => points_in(row).1))
+    expect now.0 >= totals.0 and now.1 >= totals.1
+    totals = now
+    if game.is_finished() { break }
+  }
+
+  expect verdicts.size == 4 or game.has_quit
+}
