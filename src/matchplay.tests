@@ -1,6 +1,5 @@
 import ./games { every_move_typed, typed }
 import ./pedal { Singer }
-import ./playback
 import ./schedule { Deals }
 
 const reminder = "Press Enter for the next song, or type quit."
