@@ -12,6 +12,8 @@ follow_hints() {
     elif [[ $line == "Your move"* ]]; then
       echo "$answer"
       answer=hint
+    elif [[ $line == "Next song"* ]]; then
+      echo
     fi
   done
 }
@@ -34,6 +36,18 @@ for level in easy normal hard; do
   done
 done
 
+for options in "--level easy --lead" "--level hard"; do
+  echo "following every hint draws the longest match: $options"
+  timeout 120 "$PROGRAM" --match 9 --seed 9223372036854775799 $options <answers |
+    follow_hints >answers 3>game
+  test "$(grep -c '^You recorded' game)" = 108
+  test "$(grep -c '^=== The finished choir' game)" = 18
+  grep -q '^=== Song 18 of 18: seed 9223372036854775807, hands swapped ===$' game
+  test "$(tail -n 3 game)" = "Total: You $(announced You), Echo $(announced Echo).
+
+The match is a draw."
+done
+
 echo "a 10 MB line and 100,000 mistakes don't cost the turn"
 awk 'BEGIN {
   for (i = 0; i < 5000000; i++) printf "x "
@@ -44,11 +58,20 @@ timeout 30 "$PROGRAM" --seed 7 <noise >game
 test "$(grep -c 'or type help' game)" = 100001
 grep -q '^You recorded \[E\] on step 1 of the 4-loop' game
 
-echo "input that can't be read exits with 1"
-status=0
-timeout 30 "$PROGRAM" --seed 7 <. >game 2>complaint || status=$?
-test $status = 1
-grep -q '^loop-duel: ' complaint
+echo "between songs, they record nothing and start nothing"
+printf '%s\n' "G 5 5" "F 3 2" "E 4 2" "F 3 1" "D 4 4" "A 4 3" | cat - noise >paused
+timeout 30 "$PROGRAM" --match 9 --seed 11 <paused >game
+test "$(grep -c '^Press Enter for the next song' game)" = 100002
+test "$(grep -c '^You recorded' game)" = 6
+test "$(grep -c '^=== Song' game)" = 1
+
+for options in "" "--match 1"; do
+  echo "input that can't be read exits with 1: $options"
+  status=0
+  timeout 30 "$PROGRAM" --seed 7 $options <. >game 2>complaint || status=$?
+  test $status = 1
+  grep -q '^loop-duel: ' complaint
+done
 
 if [[ -w /dev/full ]]; then
   echo "output that's lost is reported, and exits with 101"
