@@ -1,12 +1,14 @@
 // The conversation in a match: each song is a single game, and there's a pause between two songs.
 import ./commands { Command }
 import ./duel { Duel }
+import ./pedal { Singer, Slot }
 import ./rival { Level }
 import ./schedule { Schedule, is_swapped }
 import ./session { Session, briefing }
-import ./standings { outcome, standings }
+import ./standings { outcome, standings, total }
 
 const rules = "{briefing}\n  score       show the match so far\n  help, quit"
+const reminder = "Press Enter for the next song, or type quit."
 
 // `song` is the latest to have begun, so during a pause it's the one that has just ended.
 pub type Match {
@@ -17,10 +19,28 @@ pub type Match {
   has_quit: Bool = false,
 }
   claim @earlier.size < @schedule.song_count()
+  claim @song.level == @level and @song.seed == @schedule.seed_of(@earlier.size)
+  // No song is left before its end.
+  claim every duel in @earlier { duel.is_over() }
+  // Whatever is typed, a finished song stays as it ended, and no total falls.
+  claim every method { @keeps_finished_songs(old self) }
+  claim every method {
+    every singer: Singer { total(@songs(), singer) >= total((old self).songs(), singer) }
+  }
+  claim every method { @schedule == old @schedule and @level == old @level }
+
+spec fn Match.keeps_finished_songs(self, before: Match) -> Bool {
+  every at, duel in before.songs() {
+    if duel.is_over() { @songs().get(at) == duel }
+  }
+}
 
 pub spec fn Match.awaits_player(self) -> Bool { @song.awaits_player() }
 
 pub fn Match.new(schedule: Schedule, level: Level) -> Match {
+  claim result.songs() == [schedule.opening(0)] and not result.is_finished()
+  claim result.schedule == schedule and result.level == level
+
   Match { schedule, level, song: session_for(schedule, level, 0) }
 }
 
@@ -39,21 +59,53 @@ pub fn Match.is_between_songs(self) -> Bool { @song.duel.is_over() and not @is_l
 
 pub fn Match.is_finished(self) -> Bool { @has_quit or (@song.duel.is_over() and @is_last_song()) }
 
-pub fn Match.start(edit self) -> Text { "{rules}\n\n{@begin_song()}" }
+pub fn Match.start(edit self) -> Text {
+  claim terminates
+  claim @awaits_player() and @earlier == old @earlier and @song.follows(old @song.duel)
+
+  "{rules}\n\n{@begin_song()}"
+}
 
 pub fn Match.respond(edit self, line: Str) -> Text {
   proved require @awaits_player() and not @is_finished()
+  claim terminates
+  claim @awaits_player()
 
+  // Between songs, a blank line begins the very next one. In a song, a legal move is played and
+  // answered. Any other line leaves every song as it was.
+  claim if (old self).is_between_songs() and line.trim().is_empty() {
+    @earlier == (old self).songs() and @song.follows(@schedule.opening(@earlier.size))
+  } else if commands.parse(line) returns :record(move) and (old @song.duel).is_legal(move) {
+    @earlier == old @earlier and @song.follows((old @song.duel).after(move))
+  } else {
+    @songs() == (old self).songs()
+  }
+
+  // A line typed between songs never skips a song, or records a note of the player's.
+  claim if (old self).is_between_songs() and @songs() != (old self).songs() {
+    @earlier == (old self).songs()
+      and not @song.duel.is_over()
+      and every slot: Slot { @song.duel.pedal.at(slot)?.singer != :player }
+  }
+
+  // Only the last song's last note, or `quit`, ends the match.
+  claim @is_finished()
+    == (@songs().count(duel => duel.is_over()) == @schedule.song_count()
+      or (not line.trim().is_empty() and commands.parse(line) returns :quit))
+
+  if @is_between_songs() and line.trim().is_empty() { return @next_song() }
   command: Command? = commands.parse(line) catch _ { none }
   match command {
     some(:score) => standings(@songs())
     some(:help) => rules
     some(:quit) => @quit()
-    else => if @is_between_songs() { @respond_in_pause(line) } else { @respond_in_song(line) }
+    else => if @is_between_songs() { reminder } else { @respond_in_song(line) }
   }
 }
 
 pub fn Match.quit(edit self) -> Text {
+  claim @is_finished() and @songs() == (old self).songs()
+
   @has_quit = true
   "{standings(@songs())}\n\nYou leave the match unfinished."
 }
@@ -70,10 +122,9 @@ fn Match.respond_in_song(edit self, line: Str) -> Text {
   reply
 }
 
-fn Match.respond_in_pause(edit self, line: Str) -> Text {
+fn Match.next_song(edit self) -> Text {
   proved require @is_between_songs()
 
-  if not line.trim().is_empty() { return "Press Enter for the next song, or type quit." }
   @earlier.push(@song.duel)
   @song = session_for(@schedule, @level, @earlier.size)
   @begin_song()

@@ -1,8 +1,5 @@
 import ./games { every_move_typed, typed }
-import ./pedal { Singer }
 import ./schedule { Deals }
-
-const reminder = "Press Enter for the next song, or type quit."
 
 fn started(seed: Int, deals: Deals, first: Singer = :rival, level: Level = :easy) -> Match {
   var game = Match(Schedule.of(seed, deals, first) else panic("the seeds fit"), level)
@@ -71,7 +68,7 @@ test "between songs, a blank line goes on, and any other line only gets a remind
   _ = finish_song(edit game)
   before = game
   for line in every_move_typed() + ["board", "hint", "try E", "try", "y", "score 1", "\u{a0}"] {
-    expect game.respond(line) == reminder
+    expect game.respond(line) == "Press Enter for the next song, or type quit."
   }
 
   expect game == before

@@ -1,5 +1,3 @@
-import ./pedal { Pedal }
-
 test "each deal is the single game for the next seed, and then that with hands and seats swapped" {
   first = each(Singer.all)
   schedule = Schedule.of(-2, 3, first) else panic("the seeds fit")

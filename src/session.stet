@@ -31,7 +31,12 @@ table explain(refusal: Refusal) -> Str {
   :slot_taken  => "That step already has a note, and notes are never erased."
 }
 
-pub type Session { pub readonly duel: Duel, level: Level, seed: Int, has_quit: Bool = false }
+pub type Session {
+  pub readonly duel: Duel,
+  pub readonly level: Level,
+  pub readonly seed: Int,
+  has_quit: Bool = false,
+}
   // Whatever is typed, no note is lost, no points are taken away, and the level stays as chosen.
   claim every method { @duel.pedal.keeps((old @duel).pedal) }
   claim every method { @duel.keeps_points(old @duel) }
@@ -42,7 +47,7 @@ pub spec fn Session.awaits_player(self) -> Bool { @duel.turn == :player or @duel
 
 // Whether the duel has come from `earlier` by just what Echo owed there: one of the best moves for
 // the level if it was Echo's turn, and otherwise nothing.
-spec fn Session.follows(self, earlier: Duel) -> Bool {
+pub spec fn Session.follows(self, earlier: Duel) -> Bool {
   if earlier.turn == :player or earlier.is_over() { return @duel == earlier }
   any move: Move {
     rival.is_best(earlier, move, @level.depth) and @duel == earlier.after(move)

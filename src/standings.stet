@@ -7,6 +7,11 @@ pub fn total(songs: [Duel], singer: Singer) -> Int { songs.sum(song => song.poin
 
 // Returns none if the totals are equal.
 pub fn leader(songs: [Duel]) -> Singer? {
+  claim every singer: Singer {
+    (result == singer)
+      == (songs.sum(song => song.points(singer)) > songs.sum(song => song.points(singer.other())))
+  }
+
   Singer.all.first_where(singer => total(songs, singer) > total(songs, singer.other()))
 }
 
