@@ -27,6 +27,9 @@ pub table Track | length: Int {
 
 pub data Slot { track: Track, step: Size } where step < track.length
 
+pub const all_slots: List<Slot> =
+  Track.all.flat_map(track => List.filled_by(track.length, step => Slot { track, step }))
+
 // The slot that this loop is passing on a beat.
 pub fn Track.slot_on(self, beat: Size) -> Slot { Slot { track: self, step: beat % @length } }
 
@@ -89,15 +92,7 @@ pub proof fn is_full_when_no_slot_is_free(pedal: Pedal) {
 pub fn Pedal.free_slots(self) -> List<Slot> {
   claim every slot: Slot { result.has(slot) == (@at(slot) is none) }
 
-  var free = List<Slot>()
-  for track in Track.all {
-    for step in 0..track.length {
-      slot = Slot { track, step }
-      if @at(slot) is none { free.push(slot) }
-    }
-  }
-
-  free
+  all_slots.filter(slot => @at(slot) is none)
 }
 
 // Records a note, and then plays a bar.

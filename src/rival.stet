@@ -1,8 +1,9 @@
 // The computer's play: a minimax search over the open hands.
-part minimax
+part minimax, even_handed
 
 import random
 import ./duel { Duel, Move, every_chord_is_in_the_finale, finale_start, song_beats }
+import ./mirror { mirrors, moves_are_mirrored, play_is_mirrored, points_are_mirrored }
 import ./pedal { Track, cycle_beats }
 import ./scoring { award_on, points_on }
 
@@ -86,10 +87,20 @@ const unbounded = 1_000_000
 pub fn best_move(duel: Duel, depth: Depth, seed: Int) -> Move? {
   claim (result is none) == duel.is_over()
   claim if result is some(move) { is_best(duel, move, depth) }
+  claim if result is some(move) {
+    choices = ranked(duel, shuffled(duel.moves(), seed, duel.pedal.now()))
+    is_first_to_reach(duel, choices, move, depth, margin_of(duel, move, depth))
+  }
 
-  var moves = duel.moves(), rng = random.stream(seed, duel.pedal.now())
-  rng.shuffle(edit moves)
-  search(duel, moves, depth, -unbounded, unbounded)?.move
+  search(duel, shuffled(duel.moves(), seed, duel.pedal.now()), depth, -unbounded, unbounded)?.move
+}
+
+fn shuffled(moves: [Move], seed: Int, beat: Size) -> List<Move> {
+  claim is_permutation(result, moves)
+
+  var order = copy moves, rng = random.stream(seed, beat)
+  rng.shuffle(edit order)
+  order
 }
 
 // The moves, with what each is worth by itself, and the highest first.
@@ -108,7 +119,18 @@ fn ranked(duel: Duel, moves: [Move]) -> List<Choice> {
     every j in i..result.size { result[i].margin >= result[j].margin }
   }
 
-  var choices = moves.map(move => Choice { move, margin: worth(duel, move) })
+  highest_first(valued(duel, moves))
+}
+
+fn valued(duel: Duel, moves: [Move]) -> List<Choice> {
+  proved require every move in moves { duel.is_legal(move) }
+  claim result.size == moves.size
+  claim every at, move in moves { result[at] == Choice { move, margin: worth(duel, move) } }
+
+  moves.map(move => Choice { move, margin: worth(duel, move) })
+}
+
+fn highest_first(take choices: List<Choice>) -> List<Choice> {
   choices.sort_by(choice => -choice.margin)
   choices
 }
@@ -140,6 +162,10 @@ fn search(duel: Duel, moves: [Move], depth: Depth, floor: Int, ceiling: Int) -> 
     }
   }
 
+  claim if result is some(found) and found.margin > floor {
+    is_first_to_reach(duel, ranked(duel, moves), found.move, depth, found.margin)
+  }
+
   choices = ranked(duel, moves)
   if depth == 1 { return choices.first() }
 
@@ -157,6 +183,10 @@ fn search(duel: Duel, moves: [Move], depth: Depth, floor: Int, ceiling: Int) -> 
       every i in 0..at {
         is_no_better(duel, choices[i].move, depth, found.margin, worth(duel, found.move))
       }
+    }
+
+    invariant if best is some(found) and found.margin > floor {
+      is_first_to_reach(duel, choices, found.move, depth, found.margin)
     }
 
     // Thanks to the ranking, a later move that only ties with it can't score more itself.
