@@ -3,7 +3,11 @@ import ./duel { Duel }
 import ./grid { page, tally }
 import ./pedal { Singer }
 
-pub fn total(songs: [Duel], singer: Singer) -> Int { songs.sum(song => song.points(singer)) }
+pub fn total(songs: [Duel], singer: Singer) -> Int {
+  claim never panics
+
+  songs.sum(song => song.points(singer))
+}
 
 // Returns none if the totals are equal.
 pub fn leader(songs: [Duel]) -> Singer? {

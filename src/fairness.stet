@@ -1,0 +1,43 @@
+// The deal and the seat give neither singer an edge in a match.
+import ./duel { Duel }
+import ./mirror { mirrors, play_is_mirrored, points_are_mirrored }
+import ./rival { Depth, best_move, best_move_is_mirrored }
+import ./schedule { Schedule }
+import ./standings { leader }
+
+// Sings a whole match in which the search chooses every move, as it does when each hint is
+// followed.
+// The program never calls this: it's here for its claim.
+pub fn following_every_hint_draws(schedule: Schedule, depth: Depth) -> Bool {
+  claim result
+  claim terminates
+
+  var songs = List<Duel>()
+  for deal in 0..schedule.song_count() / 2 {
+    invariant songs.size == 2 * deal and songs.all(song => song.is_over())
+    invariant songs.sum(song => song.points(:player)) == songs.sum(song => song.points(:rival))
+
+    // The deal's two songs are sung side by side, and stay mirrors of each other.
+    var first = schedule.opening(2 * deal), second = schedule.opening(2 * deal + 1)
+    while not first.is_over() {
+      invariant mirrors(first, second)
+      decreases 60 - first.pedal.now()
+
+      proof best_move_is_mirrored(first, second, depth, schedule.seed_of(2 * deal))
+      move = best_move(first, depth, schedule.seed_of(2 * deal)) else return false
+      again = best_move(second, depth, schedule.seed_of(2 * deal + 1)) else return false
+      proof play_is_mirrored(first, second, move)
+      first = first.after(move)
+      second = second.after(again)
+    }
+
+    proof points_are_mirrored(first, second, :player)
+    proof points_are_mirrored(first, second, :rival)
+    songs.push(first)
+    songs.push(second)
+  }
+
+  songs.size == schedule.song_count()
+    and songs.all(song => song.is_over())
+    and leader(songs) is none
+}
