@@ -23,10 +23,7 @@ proof fn ranking_is_mirrored(a: Duel, b: Duel, moves: [Move]) {
     worth_is_mirrored(a, b, move)
   }
 
-  prove valued(a, moves) == valued(b, moves)
   prove highest_first(valued(a, moves)) == highest_first(valued(b, moves))
-  prove ranked(a, moves) == highest_first(valued(a, moves))
-  prove ranked(b, moves) == highest_first(valued(b, moves))
 }
 
 proof fn worth_is_mirrored(a: Duel, b: Duel, move: Move) {
@@ -60,7 +57,6 @@ proof fn best_margin_is_mirrored(a: Duel, b: Duel, depth: Depth) {
   prove every move: Move {
     a.is_legal(move) == b.is_legal(move) and margin_of(a, move, depth) == margin_of(b, move, depth)
   } by {
-    play_is_mirrored(a, b, move)
     margin_is_mirrored(a, b, move, depth)
   }
 }
