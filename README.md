@@ -8,6 +8,7 @@ result.
     stet build
     tmp/main
     tmp/main --level hard --seed 7 --lead
+    tmp/main --match 3
 
 `--level` is `easy`, `normal` or `hard`, at which Echo looks 1, 2 or 4 turns ahead. `--seed` repeats
 a deal, and with the same options and moves, a whole game. Echo goes first unless you `--lead`, which
@@ -34,6 +35,15 @@ holds the third.
 `try E` shows what your E would win on each free step, and `hint` says what Echo would do in your
 place. There are also `board`, `help` and `quit`.
 
+## Playing a match
+In one song, the deal and the seat count for a lot. `--match N` plays 1 to 9 deals, starting at the
+game's seed, and sings each twice. The second time, you get the cards and the seat that Echo had, and
+Echo gets yours. Total points decide the match, however many songs each singer won. Following every
+hint only draws it, so to win you have to outplay Echo.
+
+The standings follow each song, and `score` shows them at any time. Between songs the game waits for
+Enter, so that you can read the sheet. `quit` leaves the match with no winner.
+
 ## What's proved
 The notes and the points:
 - From when it's recorded, a note sounds on exactly the beats that its step and loop dictate.
@@ -55,10 +65,10 @@ The turns:
   is free. It records that note, spends only that card and passes the turn. A refused move changes
   nothing.
 - The song is over exactly when all twelve steps are filled. Until then the mover has a legal move.
-- Your lines are only taken on your own turn. One that's read as a legal move plays that move, and
+- During a song, your lines are only taken on your own turn. One that's read as a legal move plays that move, and
   Echo answers with exactly one move of its own, unless the song is over. Any other line leaves the
   notes, the hands and the turn as they were.
-- A line ends the game exactly when it's read as `quit` or leads to the last note.
+- A line ends a single game exactly when it's read as `quit` or leads to the last note.
 
 Echo:
 - The value that Echo gives a legal move is exactly what it adds to the mover's points over the whole
@@ -66,6 +76,21 @@ Echo:
   to count.
 - Echo's move is always legal, and is the best by plain minimax over those values, looking as far
   ahead as the game's level says. Among equally good moves, none scores more itself.
+- The search picks the same move for either singer, given the same notes, cards, level and seed.
+
+A match:
+- It has two songs for each deal. The first is the single game's deal for its seed, and the seeds count
+  up by one. Of matches of 1 to 9 deals, just those whose last seed would be too large are refused.
+- In a deal's two songs, each singer gets each hand once, in the same seat. Every song starts with empty
+  loops, and is played at the match's level and with its deal's seed.
+- If Echo's search picks every move for both singers, the totals end equal. That a hint shows that
+  move, and that Echo settles its ties the same way in play, is only tested.
+- A finished song never changes, and a singer's total never falls, whatever you type.
+- A singer leads exactly when the sum of their points over the songs is higher than the other's.
+- Between songs, a blank line begins the very next song, with just Echo's first note if Echo leads. Any
+  other line leaves every song as it was. So no line there records a note of yours or skips a song.
+- A line ends the match exactly when it leads to the last song's last note, or isn't blank and is read
+  as `quit`.
 
 The whole program:
 - No option or line makes it crash, as long as memory and stack don't run out, and Stet's libraries do
@@ -77,12 +102,15 @@ have been read, and stop before anything is turned into text.
 
 ## What's only tested
 - The list of chords and their points, and that the seed shuffles the whole deck.
-- That the program plays one game from start to finish, and hands it each line that you type.
+- That the program plays one game or match from start to finish, and hands it each line that you type.
 - How long Echo thinks. The test allows a whole game 30 seconds, though no move takes much over 0.1.
-- That `--level`, `--seed` and `--lead` reach the game, and that the levels look 1, 2 and 4 turns ahead.
+- That `--level`, `--seed`, `--lead` and `--match` reach the game, that `--match` takes just 1 to 9, and
+  that the levels look 1, 2 and 4 turns ahead.
 - That the seed settles Echo's remaining ties.
 - That a hint is the move that Echo would make at that level, and that a hint and `try` show what the
   move really wins.
 - Reading commands, quitting and the exit codes.
 - All that's printed, including the board, the verdict and the sheet music. That covers the sheet's two
   lines of totals, and that they match the announcements, the rows under the music and the verdict.
+- All that a match prints, too. That covers its headings, prompts and last line, that a finished song's
+  row is its verdict, and that the printed totals are the sums of the rows.
