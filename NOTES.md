@@ -1,5 +1,8 @@
 # Notes
 
+## Open questions about the spec
+- **May `level` spoil the draw that rule 9 promises?** The ticket for `level` lets it work at any prompt, and doesn't mention rule 9. But if a deal's two songs are played at different levels, following every hint can win or lose the match. So rule 9 is kept, and just the changes that would break it are refused, as the last rules of a match say. That includes some at a match's first prompt, when Echo has played and I haven't. If rule 9 only has to hold while the level is left alone, the refusal can go.
+
 ## Rules that must always hold
 1. Once I record a note, it sounds every time its loop comes round to it, and on no other beat.
 2. Nobody can erase or replace a recorded note.
@@ -12,6 +15,8 @@
 9. A match is fair. Each singer gets each hand once, in the same seat, so following every hint always draws the match.
 10. A singer's total in a match is the sum of their songs, and never falls. A finished song's row is its verdict, and never changes.
 11. A line typed between songs never records a note of mine or skips a song.
+12. A `level` line costs nothing. It never changes a note, a hand, the turn or anyone's points, and never starts a song.
+13. Echo's moves and my hints always go by the level that `level` would show at that moment.
 
 ## Other rules
 - The rivals are one person and the computer.
@@ -20,7 +25,9 @@
 - A note can first sound in the bar that follows its own turn, and never counts for earlier beats.
 - Equal points are a draw.
 - Among equally good moves, Echo prefers the one that scores most itself, and then goes by the seed.
-- A hint looks as far ahead as Echo does at the chosen level. Hints and tries are free and unlimited.
+- A hint looks as far ahead as Echo does at the level in force. Hints and tries are free and unlimited.
+- `level easy`, `level normal` or `level hard` sets the level until it's changed again, and answers `Echo now plays at hard.`, even if that was the level already. `level` alone answers `Echo plays at normal.` Anything else after `level` changes nothing, and is told what to type. The rules and `help` list it under `hint`.
+- `--level` gives the level at the start, which is the one in the title. After a change, the seed settles ties as in a game begun at the new level.
 - The printed score is both music and points. The music shows just the finale, beats 61 to 120.
 - Directly under its legend, the score gives the points brought forward from beats 1 to 60, which include the bar after the last turn. Between the music and the verdict, with a blank line on each side, it gives those won in the finale. Both lines name You first, and appear even when a number is 0.
 - A typed line has no limit on its length.
@@ -30,10 +37,13 @@
 
 ## Other rules of a match
 - `--match N` plays 1 to 9 deals. The first has the game's seed, and each later one the next number. Any other N, or a last seed too large for `--seed`, is a wrong option, whose error names `--match`.
-- A deal's first song is the single game for its seed, `--level` and `--lead`. Its second swaps the hands and the seats. Every song starts with empty loops and no points, and the deal's seed settles ties in both.
+- A deal's first song is the single game for its seed and `--lead`, at the level in force. Its second swaps the hands and the seats. Every song starts with empty loops and no points, and the deal's seed settles ties in both.
 - The title gives the number of songs. The rules are printed once, and they and `help` list `score`. Outside a match, `score` isn't a command.
 - Each song has a heading with its number and seed, which says if the hands are swapped.
 - The standings follow each verdict, and `score` shows them at any prompt, for free. They have a row for each song begun, and the totals. A song in progress is marked "so far", and counts the points won, and not those to come.
 - Total points decide the match, however many songs each singer won. Equal totals are a draw.
-- After every song but the last, the game waits. An empty line, or one of only spaces or tabs, starts the next song. `score`, `help` and `quit` work, and any other line, even a move or `board`, only gets a reminder.
+- After every song but the last, the game waits. An empty line, or one of only spaces or tabs, starts the next song. `score`, `level`, `help` and `quit` work, and any other line, even a move or `board`, only gets a reminder.
 - Leaving a match prints the standings, and then its own farewell in place of the song's.
+- A change of level lasts through the later songs.
+- To keep rule 9, a change of level is refused if every move of mine in the match so far was the hint, and following the hints at the new level wouldn't draw. The answer is then `Echo stays at normal, to keep the match fair. Try again after a move that isn't the hint.` So a change always works between deals, before a deal's first note, and once I've played any other move.
+- A move counts as the hint if `hint` would have named it just then, whether or not I asked. A hint from before a change of level no longer counts.
