@@ -2,12 +2,23 @@
 import ./duel { Move }
 import ./music { Note }
 import ./pedal { Slot, Track }
+import ./rival { Level }
 
-pub type Command = record(Move) | forecast(Note) | hint | board | score | help | quit
+pub type Command =
+  | record(Move)
+  | forecast(Note)
+  | hint
+  | show_level
+  | set_level(Level)
+  | board
+  | score
+  | help
+  | quit
 
 pub table Mistake | message: Str {
   unknown         | "Type a note, a loop and a step, as in E 4 2, or type help."
   try_what        | "Type try and one note, as in try E."
+  level_what      | "Type level and easy, normal or hard, as in level hard."
   no_such_note    | "The notes are C, D, E, F, G, A and B."
   no_such_loop    | "The loops are 3, 4 and 5."
   no_such_step    | "A loop's steps go from 1 up to its length."
@@ -21,6 +32,9 @@ pub fn parse(line: Str) -> Command {
     ["try", letter] => :forecast(parse_note(letter))
     ["try", ..] => fail Mistake.try_what
     ["hint"] => :hint
+    ["level"] => :show_level
+    ["level", name] => :set_level(Level.from_name(name) else fail Mistake.level_what)
+    ["level", ..] => fail Mistake.level_what
     ["score"] => :score
     ["help"] | ["?"] => :help
     ["quit"] | ["q"] => :quit

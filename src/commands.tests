@@ -6,6 +6,12 @@ expect parse(each("QUIT", "q")) == :quit
 expect parse(each("help", "?")) == :help
 expect parse(" Hint") == :hint
 expect parse(" SCORE ") == :score
+expect parse(" Level ") == :show_level
+expect parse("level easy") == :set_level(:easy)
+expect parse("level\tNormal") == :set_level(:normal)
+expect parse("  LEVEL   HARD ") == :set_level(:hard)
+expect parse("level {each("medium", "h", "2", "4 2", "hard now", "easy hard")}") fails :level_what
+expect parse(each("hard", "levels", "levelhard")) fails :unknown
 expect parse("Try A") == :forecast(:a)
 expect parse("try E 4") fails :try_what
 expect parse("E 4") fails :unknown

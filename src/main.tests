@@ -308,3 +308,123 @@ test "without --match, score isn't a command" with scenarios {
       """)
   })
 }
+
+// Plays a game, and returns its title, its answers to `level` and `hint`, and its verdicts.
+fn levels_and_verdicts(options: Str, typed: Str) -> Text {
+  game = run_command(options, typed.replace(", ", "\n") + "\n")
+  expect game.exit_code == 0
+  game.stdout.lines()
+    .filter(line => {
+      ["DUEL", "Type", "Press", "Next", "You leave"].any(start => line.starts_with(start))
+        or (line.starts_with("Echo ") and (line.contains(" at ") or line.contains(" would ")))
+        or (line.starts_with("You ") and line.contains(", Echo "))
+    })
+    .join("\n")
+}
+
+test "the level can be changed during a single game, for Echo and for hints" with scenarios {
+  with_game(() => {
+    expect levels_and_verdicts(
+      "--seed 31",
+      "level, B 3 1, C 3 2, level hard, level, D 3 3, E 4 3, D 5 4, D 5 5",
+    ) == """
+      DUEL ON A LOOP PEDAL (seed 31, normal)
+      Echo plays at normal.
+      Echo now plays at hard.
+      Echo plays at hard.
+      You 19, Echo 27. Echo wins.
+      """
+    expect levels_and_verdicts(
+      "--seed 1 --level hard --lead",
+      "hint,   LEVEL   Easy , hint, A 5 2, A 3 1, C 4 2, D 4 3, D 4 4, B 3 3",
+    ) == """
+      DUEL ON A LOOP PEDAL (seed 1, hard)
+      Echo would play G 4 4, for 0 points.
+      Echo now plays at easy.
+      Echo would play A 5 2, for 0 points.
+      You 25, Echo 23. You win!
+      """
+    expect levels_and_verdicts(
+      "--seed 20 --level easy --lead",
+      "level hard, level normal, level, A 3 1, B 3 2, C 5 1, D 5 3, D 5 2, G 4 4",
+    ) == """
+      DUEL ON A LOOP PEDAL (seed 20, easy)
+      Echo now plays at hard.
+      Echo now plays at normal.
+      Echo plays at normal.
+      You 33, Echo 52. Echo wins.
+      """
+  })
+}
+
+test "a wrong level is explained, and changes nothing" with scenarios {
+  with_game(() => {
+    expect levels_and_verdicts(
+      "--seed 11",
+      "G 5 5, level medium, level 2, level 4 2, level hard now, level, level normal, help, F 3 2, quit",
+    ) == """
+      DUEL ON A LOOP PEDAL (seed 11, normal)
+      Type level and easy, normal or hard, as in level hard.
+      Type level and easy, normal or hard, as in level hard.
+      Type level and easy, normal or hard, as in level hard.
+      Type level and easy, normal or hard, as in level hard.
+      Echo plays at normal.
+      Echo now plays at normal.
+      You leave the song unfinished.
+      """
+  })
+}
+
+test "between songs, level takes the reminder's place, and the game goes on waiting"
+    with scenarios {
+  with_game(() => {
+    expect levels_and_verdicts(
+      "--match 2 --seed 196 --level easy",
+      "B 3 1, D 5 1, G 4 1, E 5 4, C 3 2, F 5 3, , A 3 1, B 3 3, F 4 1, D 5 5, G 4 2, E 5 1, "
+        + "level, level loud, level hard, score, , level, "
+        + "A 3 1, E 5 1, C 4 2, E 5 3, E 5 5, B 5 4, , B 3 1, C 3 2, F 5 2, D 4 4, G 4 2, G 5 3",
+    ) == """
+      DUEL ON A LOOP PEDAL (seed 196, easy, match of 4 songs)
+      You 57, Echo 63. Echo wins.
+      Next song (Enter, or quit)?
+      You 28, Echo 36. Echo wins.
+      Next song (Enter, or quit)?
+      Echo plays at easy.
+      Next song (Enter, or quit)?
+      Type level and easy, normal or hard, as in level hard.
+      Next song (Enter, or quit)?
+      Echo now plays at hard.
+      Next song (Enter, or quit)?
+      Next song (Enter, or quit)?
+      Echo plays at hard.
+      You 47, Echo 71. Echo wins.
+      Next song (Enter, or quit)?
+      You 22, Echo 42. Echo wins.
+      """
+    expect levels_and_verdicts(
+      "--match 2 --seed 11",
+      "level, A 3 1, level x, A 3 2, E 4 1, F 4 3, D 5 5, G 5 1, level, help, quit",
+    ) == """
+      DUEL ON A LOOP PEDAL (seed 11, normal, match of 4 songs)
+      Echo plays at normal.
+      Type level and easy, normal or hard, as in level hard.
+      You 27, Echo 39. Echo wins.
+      Next song (Enter, or quit)?
+      Echo plays at normal.
+      Next song (Enter, or quit)?
+      Next song (Enter, or quit)?
+      You leave the match unfinished.
+      """
+  })
+}
+
+test "the rules and help list level under hint, and its answer is one line" with scenarios {
+  with_game(() => {
+    for options in ["--seed 11", "--seed 11 --match 1"] {
+      printed = run_command(options, "help\nlevel\n").stdout
+      listed = "in your place\n  level hard  change the level to easy, normal or hard\n  board "
+      expect printed.split_text(listed).size == 3
+      expect printed.contains("step)?\nEcho plays at normal.\n\nYour move")
+    }
+  })
+}

@@ -10,16 +10,16 @@ import ./standings { outcome, standings, total }
 const rules = "{briefing}\n  score       show the match so far\n  help, quit"
 const reminder = "Press Enter for the next song, or type quit."
 
-// `song` is the latest to have begun, so during a pause it's the one that has just ended.
+// `song` is the latest to have begun, so during a pause it's the one that has just ended. Its level
+// is the match's, and passes to the next song.
 pub type Match {
   schedule: Schedule,
-  level: Level,
   earlier: List<Duel> = [],
   song: Session,
   has_quit: Bool = false,
 }
   claim @earlier.size < @schedule.song_count()
-  claim @song.level == @level and @song.seed == @schedule.seed_of(@earlier.size)
+  claim @song.seed == @schedule.seed_of(@earlier.size)
   // No song is left before its end.
   claim every duel in @earlier { duel.is_over() }
   // Whatever is typed, a finished song stays as it ended, and no total falls.
@@ -27,7 +27,7 @@ pub type Match {
   claim every method {
     every singer: Singer { total(@songs(), singer) >= total((old self).songs(), singer) }
   }
-  claim every method { @schedule == old @schedule and @level == old @level }
+  claim every method { @schedule == old @schedule }
 
 spec fn Match.keeps_finished_songs(self, before: Match) -> Bool {
   every at, duel in before.songs() {
@@ -39,9 +39,9 @@ pub spec fn Match.awaits_player(self) -> Bool { @song.awaits_player() }
 
 pub fn Match.new(schedule: Schedule, level: Level) -> Match {
   claim result.songs() == [schedule.opening(0)] and not result.is_finished()
-  claim result.schedule == schedule and result.level == level
+  claim result.schedule == schedule and result.song.level == level
 
-  Match { schedule, level, song: session_for(schedule, level, 0) }
+  Match { schedule, song: session_for(schedule, level, 0) }
 }
 
 fn session_for(schedule: Schedule, level: Level, song: Size) -> Session {
@@ -62,6 +62,7 @@ pub fn Match.is_finished(self) -> Bool { @has_quit or (@song.duel.is_over() and 
 pub fn Match.start(edit self) -> Text {
   claim terminates
   claim @awaits_player() and @earlier == old @earlier and @song.follows(old @song.duel)
+  claim @song.level == old @song.level
 
   "{rules}\n\n{@begin_song()}"
 }
@@ -88,15 +89,24 @@ pub fn Match.respond(edit self, line: Str) -> Text {
       and every slot: Slot { @song.duel.pedal.at(slot)?.singer != :player }
   }
 
+  // Only a line that names a level changes it, so it lasts from song to song.
+  claim @song.level
+    == if commands.parse(line) returns :set_level(level) { level } else { old @song.level }
+
   // Only the last song's last note, or `quit`, ends the match.
   claim @is_finished()
     == (@songs().count(duel => duel.is_over()) == @schedule.song_count()
       or (not line.trim().is_empty() and commands.parse(line) returns :quit))
 
   if @is_between_songs() and line.trim().is_empty() { return @next_song() }
-  command: Command? = commands.parse(line) catch _ { none }
+  command: Command? = commands.parse(line) catch mistake {
+    if mistake == :level_what { return mistake.message }
+    none
+  }
+
   match command {
     some(:score) => standings(@songs())
+    some(:show_level) | some(:set_level(_)) => @song.respond(line)
     some(:help) => rules
     some(:quit) => @quit()
     else => if @is_between_songs() { reminder } else { @respond_in_song(line) }
@@ -104,7 +114,7 @@ pub fn Match.respond(edit self, line: Str) -> Text {
 }
 
 pub fn Match.quit(edit self) -> Text {
-  claim @is_finished() and @songs() == (old self).songs()
+  claim @is_finished() and @songs() == (old self).songs() and @song.level == old @song.level
 
   @has_quit = true
   "{standings(@songs())}\n\nYou leave the match unfinished."
@@ -126,7 +136,7 @@ fn Match.next_song(edit self) -> Text {
   proved require @is_between_songs()
 
   @earlier.push(@song.duel)
-  @song = session_for(@schedule, @level, @earlier.size)
+  @song = session_for(@schedule, @song.level, @earlier.size)
   @begin_song()
 }
 

@@ -55,6 +55,33 @@ test "score and help work in a song and after it, and cost nothing" {
   expect game == before
 }
 
+test "level works in a song and after it, and costs nothing" {
+  var game = started(11, 2)
+  _ = finish_song(edit game)
+  if each(false, true) { _ = game.respond("") }
+  before = game
+  expect game.respond(" Level") == "Echo plays at easy."
+  expect game.respond(each("level x", "level 4 2"))
+    == "Type level and easy, normal or hard, as in level hard."
+  expect game == before
+  expect game.respond("LEVEL  hard") == "Echo now plays at hard."
+  expect game.respond("level") == "Echo plays at hard."
+  expect game.songs() == before.songs() and not game.is_finished()
+}
+
+test "a level that's set in a song or after it lasts through the later songs" {
+  var game = started(11, 2)
+  _ = game.respond("A 3 1")
+  if each(false, true) { _ = finish_song(edit game) }
+  _ = game.respond("level normal")
+  for song in 1..4 {
+    _ = finish_song(edit game)
+    var single = Session(game.schedule.opening(song), :normal, 11 + song / 2)
+    expect game.respond("").ends_with(single.advance())
+    expect game.song == single
+  }
+}
+
 test "quit works in a song and after it, and names no winner" {
   var game = started(11, 1)
   if each(false, true) { _ = finish_song(edit game) }

@@ -20,6 +20,7 @@ pub const briefing = """
     E 4 2       record your E in the 4-loop, on step 2
     try E       see what your E would win on each free step
     hint        ask what Echo would do in your place
+    level hard  change the level to easy, normal or hard
     board       show the loops again: [E] is yours, and (E) is Echo's
   """
 
@@ -37,10 +38,10 @@ pub type Session {
   pub readonly seed: Int,
   has_quit: Bool = false,
 }
-  // Whatever is typed, no note is lost, no points are taken away, and the level stays as chosen.
+  // Whatever is typed, no note is lost, no points are taken away, and the seed stays as chosen.
   claim every method { @duel.pedal.keeps((old @duel).pedal) }
   claim every method { @duel.keeps_points(old @duel) }
-  claim every method { @level == old @level and @seed == old @seed }
+  claim every method { @seed == old @seed }
 
 // A line that's typed now can't be taken for Echo's move.
 pub spec fn Session.awaits_player(self) -> Bool { @duel.turn == :player or @duel.is_over() }
@@ -65,7 +66,7 @@ pub fn Session.is_finished(self) -> Bool { @has_quit or @duel.is_over() }
 
 pub fn Session.start(edit self) -> Text {
   claim terminates
-  claim @awaits_player() and @follows(old @duel)
+  claim @awaits_player() and @follows(old @duel) and @level == old @level
   claim if not (old self).is_finished() { @is_finished() == @duel.is_over() }
 
   "{rules}\n\n{@advance()}"
@@ -83,6 +84,9 @@ pub fn Session.respond(edit self, line: Str) -> Text {
     @duel == old @duel
   }
 
+  // Only a line that names a level changes it.
+  claim @level == if commands.parse(line) returns :set_level(level) { level } else { old @level }
+
   // Only the last note or `quit` ends the game.
   claim if not (old self).is_finished() {
     @is_finished() == (@duel.is_over() or commands.parse(line) returns :quit)
@@ -97,7 +101,7 @@ pub fn Session.respond(edit self, line: Str) -> Text {
 }
 
 pub fn Session.quit(edit self) -> Text {
-  claim @is_finished() and @duel == old @duel
+  claim @is_finished() and @duel == old @duel and @level == old @level
 
   @has_quit = true
   "You leave the song unfinished."
@@ -105,6 +109,7 @@ pub fn Session.quit(edit self) -> Text {
 
 fn Session.run(edit self, command: Command) -> Text {
   claim if (old self).awaits_player() { @awaits_player() }
+  claim @level == if command is :set_level(level) { level } else { old @level }
   claim if command is :record(move) and (old @duel).is_legal(move) {
     succeeds and @follows((old @duel).after(move))
   } else {
@@ -121,6 +126,11 @@ fn Session.run(edit self, command: Command) -> Text {
       forecast(@duel, note)
     }
     :hint => @hint()
+    :show_level => "Echo plays at {@level.name}."
+    :set_level(level) => {
+      @level = level
+      "Echo now plays at {level.name}."
+    }
     :board => board(@duel)
     :score => fail Mistake.unknown  // Only a match has this command.
     :help => rules
@@ -142,7 +152,7 @@ fn Session.play(edit self, move: Move) -> Text {
 
 // Lets Echo move if it's Echo's turn, and then shows the board or the ending.
 pub fn Session.advance(edit self) -> Text {
-  claim @awaits_player() and @follows(old @duel)
+  claim @awaits_player() and @follows(old @duel) and @level == old @level
 
   var report = ""
   if @duel.turn == :rival and rival.best_move(@duel, @level.depth, @seed) is some(move) {

@@ -61,6 +61,17 @@ test "Echo and its hints look 1, 2 or 4 turns ahead, as the level says" {
   expect advising.respond("hint").starts_with("Echo would play {hint},")
 }
 
+test "level shows or sets the level, and changes nothing else" {
+  (from, to) = (each(Level.all), each(Level.all))
+  var session = Session(opening(), from, 7)
+  expect session.respond("level") == "Echo plays at {from.name}."
+  expect session.respond("level loud") == "Type level and easy, normal or hard, as in level hard."
+  expect session == Session(opening(), from, 7)
+  expect session.respond("level {to.name}") == "Echo now plays at {to.name}."
+  expect session.respond("level") == "Echo plays at {to.name}."
+  expect session == Session(opening(), to, 7)
+}
+
 test "the game's seed settles the ties of Echo and its hints alike" {
   var openings = Set<Move>()
   for seed in 0..8 {
