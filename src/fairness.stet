@@ -5,6 +5,13 @@ import ./rival { Depth, best_move, best_move_is_mirrored }
 import ./schedule { Schedule }
 import ./standings { leader }
 
+// How a song ends if the player follows every hint from here on.
+pub fn sung_out(duel: Duel, depth: Depth, seed: Int) -> Duel {
+  var song = duel
+  while best_move(song, depth, seed) is some(move) { song = song.after(move) }
+  song
+}
+
 // Sings a whole match in which the search chooses every move, as it does when each hint is
 // followed.
 // The program never calls this: it's here for its claim.

@@ -1,11 +1,13 @@
 // The conversation in a match: each song is a single game, and there's a pause between two songs.
 import ./commands { Command }
 import ./duel { Duel }
+import ./fairness { sung_out }
+import ./following { Following }
 import ./pedal { Singer, Slot }
 import ./rival { Level }
 import ./schedule { Schedule, is_swapped }
 import ./session { Session, briefing }
-import ./standings { outcome, standings, total }
+import ./standings { leader, outcome, standings, total }
 
 const rules = "{briefing}\n  score       show the match so far\n  help, quit"
 const reminder = "Press Enter for the next song, or type quit."
@@ -16,6 +18,7 @@ pub type Match {
   schedule: Schedule,
   earlier: List<Duel> = [],
   song: Session,
+  following: Following = Following(),
   has_quit: Bool = false,
 }
   claim @earlier.size < @schedule.song_count()
@@ -59,6 +62,27 @@ pub fn Match.is_between_songs(self) -> Bool { @song.duel.is_over() and not @is_l
 
 pub fn Match.is_finished(self) -> Bool { @has_quit or (@song.duel.is_over() and @is_last_song()) }
 
+// Whether following every hint from here, at this level, ends the deal with equal totals. Then it
+// draws the match, since each later deal is drawn.
+fn Match.hints_draw(self, level: Level) -> Bool {
+  at = @earlier.size
+  var songs = @earlier + [sung_out(@song.duel, level.depth, @song.seed)]
+  if not is_swapped(at) {
+    songs.push(sung_out(@schedule.opening(at + 1), level.depth, @song.seed))
+  }
+
+  leader(songs) is none
+}
+
+// A player who has followed every hint is owed a draw, which a change of level could spoil.
+fn Match.allows(edit self, level: Level) -> Bool {
+  level == @song.level or not @following.check() or @hints_draw(level)
+}
+
+fn refusal(level: Level) -> Text {
+  "Echo stays at {level.name}, to keep the match fair. Try again after a move that isn't the hint."
+}
+
 pub fn Match.start(edit self) -> Text {
   claim terminates
   claim @awaits_player() and @earlier == old @earlier and @song.follows(old @song.duel)
@@ -89,9 +113,14 @@ pub fn Match.respond(edit self, line: Str) -> Text {
       and every slot: Slot { @song.duel.pedal.at(slot)?.singer != :player }
   }
 
-  // Only a line that names a level changes it, so it lasts from song to song.
-  claim @song.level
-    == if commands.parse(line) returns :set_level(level) { level } else { old @song.level }
+  // Only a line that names a level changes it, so it lasts from song to song. That line is only
+  // refused if it would spoil the draw of a player who has followed every hint.
+  claim if commands.parse(line) returns :set_level(level)
+      and (not (old @following).is_every_hint() or (old self).hints_draw(level)) {
+    @song.level == level
+  } else {
+    @song.level == old @song.level
+  }
 
   // Only the last song's last note, or `quit`, ends the match.
   claim @is_finished()
@@ -106,10 +135,11 @@ pub fn Match.respond(edit self, line: Str) -> Text {
 
   match command {
     some(:score) => standings(@songs())
+    some(:set_level(level)) if not @allows(level) => refusal(@song.level)
     some(:show_level) | some(:set_level(_)) => @song.respond(line)
     some(:help) => rules
     some(:quit) => @quit()
-    else => if @is_between_songs() { reminder } else { @respond_in_song(line) }
+    else => if @is_between_songs() { reminder } else { @respond_in_song(line, command) }
   }
 }
 
@@ -120,10 +150,12 @@ pub fn Match.quit(edit self) -> Text {
   "{standings(@songs())}\n\nYou leave the match unfinished."
 }
 
-fn Match.respond_in_song(edit self, line: Str) -> Text {
+fn Match.respond_in_song(edit self, line: Str, command: Command?) -> Text {
   proved require @awaits_player()
 
+  before = @song
   var reply = @song.respond(line)
+  if command is some(:record(move)) and @song.duel != before.duel { @following.add(before, move) }
   if @song.duel.is_over() {
     reply.add("\n\n{standings(@songs())}")
     if @is_last_song() { reply.add("\n\n{outcome(@songs())}") }

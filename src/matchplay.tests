@@ -1,3 +1,4 @@
+import random
 import ./games { every_move_typed, typed }
 import ./schedule { Deals }
 
@@ -114,6 +115,89 @@ test "following every hint draws the match" (seed: i32) {
   }
 
   expect reply.ends_with("\n\nThe match is a draw.")
+}
+
+fn hint_in(edit game: Match) -> Text {
+  (move, _) = game.respond("hint").trim_prefix("Echo would play ").cut(',')
+  move
+}
+
+// Answers this many prompts, with the hint in a song and with Enter after it.
+fn follow_hints(edit game: Match, prompts: Int) {
+  for _ in 0..prompts {
+    line = if game.is_between_songs() { "" } else { hint_in(edit game) }
+    _ = game.respond(line)
+  }
+}
+
+const stays_easy =
+  "Echo stays at easy, to keep the match fair. Try again after a move that isn't the hint."
+
+test "a change of level is refused just when following every hint would no longer draw" {
+  // If the change at each prompt were made, the hints would lead to these totals.
+  (prompts, level, totals) = each(
+    (0, Level.hard, (13, 13)),
+    (1, Level.hard, (30, 32)),
+    (2, Level.normal, (40, 40)),
+    (2, Level.hard, (33, 26)),
+    (6, Level.normal, (67, 73)),  // This is the pause between the deal's songs.
+    (10, Level.hard, (100, 100)),
+    (11, Level.normal, (88, 86)),
+  )
+  var game = started(11, 1)
+  follow_hints(edit game, prompts)
+  var forced = Match { ..game, song: Session(game.song.duel, level, 11) }
+  follow_hints(edit forced, 13 - prompts)
+  expect (total(forced.songs(), :player), total(forced.songs(), :rival)) == totals
+
+  before = game
+  if totals.0 == totals.1 {
+    expect game.respond("level {level.name}") == "Echo now plays at {level.name}."
+  } else {
+    expect game.respond("level {level.name}") == stays_easy
+    expect game.respond("level") == "Echo plays at easy."
+    expect game.respond("level easy") == "Echo now plays at easy."
+  }
+
+  expect game.songs() == before.songs()
+}
+
+test "a refused move isn't a departure from the hints" {
+  var game = started(11, 1)
+  follow_hints(edit game, 1)
+  expect game.respond("B 3 1") == "That note isn't in your hand."
+  expect game.respond("level hard") == stays_easy
+}
+
+test "after one move that isn't the hint, the level can be changed at every prompt" (seed: i32) {
+  var game = started(seed, 2, each(Singer.all))
+  follow_hints(edit game, each(0, 3, 8))
+  hint = hint_in(edit game)
+  own = game.song.duel.moves().first_where(move => typed(move) != hint) else return
+  _ = game.respond(typed(own))
+  while not game.is_finished() {
+    for level in ["normal", "easy"] {
+      expect game.respond("level {level}") == "Echo now plays at {level}."
+    }
+
+    follow_hints(edit game, 1)
+  }
+}
+
+test "following every hint draws the match, whatever levels are asked for on the way" (seed: i32) {
+  var game = started(seed, 2, each(Singer.all)), rng = random.new(seed)
+  while not game.is_finished() {
+    level = if rng.chance(0.5) { "easy" } else { "normal" }
+    is_made = game.respond("level {level}") == "Echo now plays at {level}."
+    expect is_made == (game.respond("level") == "Echo plays at {level}.")
+
+    // Between deals, and before a deal's first note, no change is refused.
+    if game.earlier.size == 1 and game.is_between_songs() { expect is_made }
+    if game.earlier.size % 2 == 0 and game.song.duel.pedal.now() == 0 { expect is_made }
+    follow_hints(edit game, 1)
+  }
+
+  expect outcome(game.songs()) == "The match is a draw."
 }
 
 // The two numbers in "You 19, Echo 21."

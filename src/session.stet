@@ -138,8 +138,11 @@ fn Session.run(edit self, command: Command) -> Text {
   }
 }
 
+// The move for whoever's turn it is, which is Echo's own move or the player's hint.
+pub fn Session.best_move(self) -> Move? { rival.best_move(@duel, @level.depth, @seed) }
+
 fn Session.hint(self) -> Text {
-  move = rival.best_move(@duel, @level.depth, @seed) else fail Refusal.song_over
+  move = @best_move() else fail Refusal.song_over
   typed = "{move.note.letter} {move.slot.track.length} {move.slot.step + 1}"
   "Echo would play {typed}, for {rival.worth(@duel, move).with_noun("point", "points")}."
 }
@@ -155,7 +158,7 @@ pub fn Session.advance(edit self) -> Text {
   claim @awaits_player() and @follows(old @duel) and @level == old @level
 
   var report = ""
-  if @duel.turn == :rival and rival.best_move(@duel, @level.depth, @seed) is some(move) {
+  if @duel.turn == :rival and @best_move() is some(move) {
     report = playback.turn_report(@duel, move) + "\n\n"
     @duel = @duel.after(move)
   }
