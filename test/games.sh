@@ -2,14 +2,17 @@
 set -e
 set -o pipefail
 
-# Answers each prompt as it arrives, by asking for a hint and then playing it.
+# Answers each prompt as it arrives, by asking for a hint and then playing it. If it's given levels,
+# it asks for the next of them after each move.
 follow_hints() {
-  local answer=hint line
+  local answer=hint line levels=("$@") moves=0
   while IFS= read -r line; do
     printf '%s\n' "$line" >&3
     if [[ $line =~ ^Echo\ would\ play\ ([^,]*), ]]; then
       answer=${BASH_REMATCH[1]}
-    elif [[ $line == "Your move"* ]]; then
+    elif [[ $line == "You recorded"* && $# != 0 ]]; then
+      answer="level ${levels[moves++ % $#]}"
+    elif [[ $line == "Your move"* || ($line == "Next song"* && $answer != hint) ]]; then
       echo "$answer"
       answer=hint
     elif [[ $line == "Next song"* ]]; then
@@ -48,6 +51,15 @@ for options in "--level easy --lead" "--level hard"; do
 The match is a draw."
 done
 
+echo "and it does so whatever levels are asked for on the way"
+timeout 120 "$PROGRAM" --match 9 --seed 11 <answers |
+  follow_hints hard easy normal hard easy >answers 3>game
+test "$(grep -c '^You recorded' game)" = 108
+test "$(grep -c -e '^Echo now plays at' -e '^Echo stays at' game)" = 107
+for level in easy normal hard; do grep -q "^Echo now plays at $level" game; done
+grep -q '^Echo stays at' game
+test "$(tail -n 1 game)" = "The match is a draw."
+
 echo "a 10 MB line and 100,000 mistakes don't cost the turn"
 awk 'BEGIN {
   for (i = 0; i < 5000000; i++) printf "x "
@@ -64,6 +76,21 @@ timeout 30 "$PROGRAM" --match 9 --seed 11 <paused >game
 test "$(grep -c '^Press Enter for the next song' game)" = 100002
 test "$(grep -c '^You recorded' game)" = 6
 test "$(grep -c '^=== Song' game)" = 1
+
+awk 'BEGIN {
+  printf "A 3 1\nlevel "
+  for (i = 0; i < 2000000; i++) printf "hard "
+  for (i = 0; i < 50000; i++) printf "\nlevel easy\nlevel hard"
+  print "\nlevel"
+}' >levels
+for options in "" "--match 9"; do
+  echo "a 10 MB level line and 100,000 changes don't cost the turn: $options"
+  timeout 30 "$PROGRAM" --seed 11 $options <levels >game
+  test "$(grep -c '^Type level and' game)" = 1
+  test "$(grep -c '^Echo now plays at' game)" = 100000
+  grep -q '^Echo plays at hard' game
+  test "$(grep -c ' recorded .* on step' game)" = 3
+done
 
 for options in "" "--match 1"; do
   echo "input that can't be read exits with 1: $options"
