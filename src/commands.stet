@@ -25,6 +25,8 @@ pub table Mistake | message: Str {
 }
 
 pub fn parse(line: Str) -> Command {
+  claim if line.trim().is_empty() { succeeds and result == :board }
+
   lowered = line.lower_ascii()
   words = lowered.words().list()
   match words {

@@ -6,10 +6,61 @@ import ./schedule { Schedule }
 import ./standings { leader }
 
 // How a song ends if the player follows every hint from here on.
+pub spec fn hinted_ending(duel: Duel, depth: Depth, seed: Int) -> Duel {
+  opaque
+
+  decreases 60 - duel.pedal.now()
+
+  move = best_move(duel, depth, seed) else return duel
+  hinted_ending(duel.after(move), depth, seed)
+}
+
 pub fn sung_out(duel: Duel, depth: Depth, seed: Int) -> Duel {
+  claim result == hinted_ending(duel, depth, seed)
+  claim terminates
+
   var song = duel
-  while best_move(song, depth, seed) is some(move) { song = song.after(move) }
+  while best_move(song, depth, seed) is some(move) {
+    invariant hinted_ending(song, depth, seed) == hinted_ending(duel, depth, seed)
+    decreases 60 - song.pedal.now()
+
+    song = song.after(move)
+  }
+
   song
+}
+
+// How far the player ends ahead of Echo, by following every hint from here on.
+pub spec fn hinted_lead(duel: Duel, depth: Depth, seed: Int) -> Int {
+  opaque
+
+  ending = hinted_ending(duel, depth, seed)
+  ending.points(:player) - ending.points(:rival)
+}
+
+pub proof fn a_hint_keeps_the_lead(duel: Duel, depth: Depth, seed: Int) {
+  claim hinted_lead(duel, depth, seed)
+    == if best_move(duel, depth, seed) is some(move) {
+      hinted_lead(duel.after(move), depth, seed)
+    } else {
+      duel.points(:player) - duel.points(:rival)
+    }
+}
+
+// At any one level, what the hints win in a song they lose in its mirror.
+pub proof fn hinted_leads_cancel(a: Duel, b: Duel, depth: Depth, seed: Int) {
+  require mirrors(a, b)
+  decreases 60 - a.pedal.now()
+  claim hinted_lead(a, depth, seed) + hinted_lead(b, depth, seed) == 0
+
+  best_move_is_mirrored(a, b, depth, seed)
+  if best_move(a, depth, seed) is some(move) {
+    play_is_mirrored(a, b, move)
+    hinted_leads_cancel(a.after(move), b.after(move), depth, seed)
+  } else {
+    points_are_mirrored(a, b, :player)
+    points_are_mirrored(a, b, :rival)
+  }
 }
 
 // Sings a whole match in which the search chooses every move, as it does when each hint is

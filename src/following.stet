@@ -16,6 +16,8 @@ pub spec fn Following.is_every_hint(self) -> Bool {
 pub fn Following.new() -> Following { Following {} }
 
 pub fn Following.add(edit self, song: Session, move: Move) {
+  claim @is_every_hint() == ((old self).is_every_hint() and song.best_move() == move)
+
   @unchecked.push(Played { song, move })
 }
 

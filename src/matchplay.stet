@@ -1,12 +1,12 @@
 // The conversation in a match: each song is a single game, and there's a pause between two songs.
 import ./commands { Command }
 import ./duel { Duel }
-import ./fairness { sung_out }
+import ./fairness { a_hint_keeps_the_lead, hinted_lead, hinted_leads_cancel, sung_out }
 import ./following { Following }
 import ./pedal { Singer, Slot }
 import ./rival { Level }
 import ./schedule { Schedule, is_swapped }
-import ./session { Session, briefing }
+import ./session { Session, advice, briefing }
 import ./standings { leader, outcome, standings, total }
 
 const rules = "{briefing}\n  score       show the match so far\n  help, quit"
@@ -25,6 +25,8 @@ pub type Match {
   claim @song.seed == @schedule.seed_of(@earlier.size)
   // No song is left before its end.
   claim every duel in @earlier { duel.is_over() }
+  // A player who has followed every hint is always on course for a draw.
+  claim if @following.is_every_hint() { @hinted_lead(@song.level) == 0 }
   // Whatever is typed, a finished song stays as it ended, and no total falls.
   claim every method { @keeps_finished_songs(old self) }
   claim every method {
@@ -38,12 +40,42 @@ spec fn Match.keeps_finished_songs(self, before: Match) -> Bool {
   }
 }
 
+// How far the player leads at the end of this deal, by following every hint from here at a level.
+spec fn Match.hinted_lead(self, level: Level) -> Int {
+  next = @earlier.size + 1
+  to_come = if is_swapped(@earlier.size) or next >= @schedule.song_count() {
+    0
+  } else {
+    hinted_lead(@schedule.opening(next), level.depth, @song.seed)
+  }
+
+  @earlier.sum(song => song.points(:player))
+    - @earlier.sum(song => song.points(:rival))
+    + hinted_lead(@song.duel, level.depth, @song.seed)
+    + to_come
+}
+
+// Following every hint draws the match, whatever levels were asked for on the way.
+pub proof fn no_change_of_level_spoils_the_draw(game: Match) {
+  require game.following.is_every_hint(), game.song.duel.is_over(), game.is_last_song()
+  claim leader(game.songs()) is none
+
+  a_hint_keeps_the_lead(game.song.duel, game.song.level.depth, game.song.seed)
+}
+
 pub spec fn Match.awaits_player(self) -> Bool { @song.awaits_player() }
 
 pub fn Match.new(schedule: Schedule, level: Level) -> Match {
   claim result.songs() == [schedule.opening(0)] and not result.is_finished()
   claim result.schedule == schedule and result.song.level == level
+  claim result.following.is_every_hint()
 
+  proof hinted_leads_cancel(
+    schedule.opening(0),
+    schedule.opening(1),
+    level.depth,
+    schedule.seed_of(0),
+  )
   Match { schedule, song: session_for(schedule, level, 0) }
 }
 
@@ -65,11 +97,20 @@ pub fn Match.is_finished(self) -> Bool { @has_quit or (@song.duel.is_over() and 
 // Whether following every hint from here, at this level, ends the deal with equal totals. Then it
 // draws the match, since each later deal is drawn.
 fn Match.hints_draw(self, level: Level) -> Bool {
+  claim result == (@hinted_lead(level) == 0)
+
   at = @earlier.size
   var songs = @earlier + [sung_out(@song.duel, level.depth, @song.seed)]
+  prove songs.sum(song => song.points(:player)) - songs.sum(song => song.points(:rival))
+    == @earlier.sum(song => song.points(:player))
+      - @earlier.sum(song => song.points(:rival))
+      + hinted_lead(@song.duel, level.depth, @song.seed)
   if not is_swapped(at) {
     songs.push(sung_out(@schedule.opening(at + 1), level.depth, @song.seed))
   }
+
+  prove songs.sum(song => song.points(:player)) - songs.sum(song => song.points(:rival))
+    == @hinted_lead(level)
 
   leader(songs) is none
 }
@@ -86,7 +127,7 @@ fn refusal(level: Level) -> Text {
 pub fn Match.start(edit self) -> Text {
   claim terminates
   claim @awaits_player() and @earlier == old @earlier and @song.follows(old @song.duel)
-  claim @song.level == old @song.level
+  claim @song.level == old @song.level and @following == old @following
 
   "{rules}\n\n{@begin_song()}"
 }
@@ -116,10 +157,33 @@ pub fn Match.respond(edit self, line: Str) -> Text {
   // Only a line that names a level changes it, so it lasts from song to song. That line is only
   // refused if it would spoil the draw of a player who has followed every hint.
   claim if commands.parse(line) returns :set_level(level)
-      and (not (old @following).is_every_hint() or (old self).hints_draw(level)) {
+      and (not (old @following).is_every_hint() or (old self).hinted_lead(level) == 0) {
     @song.level == level
   } else {
     @song.level == old @song.level
+  }
+
+  // Only a legal move that isn't the hint counts as leaving the hints.
+  claim if commands.parse(line) returns :record(move) and (old @song.duel).is_legal(move) {
+    @following.is_every_hint()
+      == ((old @following).is_every_hint() and (old @song).best_move() == move)
+  } else {
+    @following.is_every_hint() == (old @following).is_every_hint()
+  }
+
+  // A `level` line costs nothing, whatever follows that word.
+  claim if commands.parse(line) returns :show_level | :set_level(_)
+      or commands.parse(line) fails _ {
+    @songs() == (old self).songs()
+  }
+
+  // `level` shows the level that Echo and the hints go by.
+  claim if commands.parse(line) returns :show_level {
+    result == "Echo plays at {@song.level.name}."
+  }
+
+  claim if commands.parse(line) returns :hint and @song.best_move() is some(move) {
+    result == advice(@song.duel, move)
   }
 
   // Only the last song's last note, or `quit`, ends the match.
@@ -151,10 +215,16 @@ pub fn Match.quit(edit self) -> Text {
 }
 
 fn Match.respond_in_song(edit self, line: Str, command: Command?) -> Text {
-  proved require @awaits_player()
+  proved require @awaits_player() and not (commands.parse(line) returns :set_level(_))
+  proved require if commands.parse(line) returns :record(move) { command == :record(move) }
 
   before = @song
   var reply = @song.respond(line)
+  proof a_hint_keeps_the_lead(before.duel, before.level.depth, before.seed)
+  proof if before.best_move() is some(hint) {
+    a_hint_keeps_the_lead(before.duel.after(hint), before.level.depth, before.seed)
+  }
+
   if command is some(:record(move)) and @song.duel != before.duel { @following.add(before, move) }
   if @song.duel.is_over() {
     reply.add("\n\n{standings(@songs())}")
@@ -167,12 +237,24 @@ fn Match.respond_in_song(edit self, line: Str, command: Command?) -> Text {
 fn Match.next_song(edit self) -> Text {
   proved require @is_between_songs()
 
+  spec next = @earlier.size + 1
+  proof if not is_swapped(next) {
+    hinted_leads_cancel(
+      @schedule.opening(next),
+      @schedule.opening(next + 1),
+      @song.level.depth,
+      @schedule.seed_of(next),
+    )
+  }
+
+  proof a_hint_keeps_the_lead(@song.duel, @song.level.depth, @song.seed)
   @earlier.push(@song.duel)
   @song = session_for(@schedule, @song.level, @earlier.size)
   @begin_song()
 }
 
 fn Match.begin_song(edit self) -> Text {
+  proof a_hint_keeps_the_lead(@song.duel, @song.level.depth, @song.seed)
   at = @earlier.size
   hands = if is_swapped(at) { ", hands swapped" } else { "" }
   heading = "Song {at + 1} of {@schedule.song_count()}: seed {@schedule.seed_of(at)}{hands}"

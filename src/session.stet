@@ -46,13 +46,13 @@ pub type Session {
 // A line that's typed now can't be taken for Echo's move.
 pub spec fn Session.awaits_player(self) -> Bool { @duel.turn == :player or @duel.is_over() }
 
-// Whether the duel has come from `earlier` by just what Echo owed there: one of the best moves for
-// the level if it was Echo's turn, and otherwise nothing.
+// Whether the duel has come from `earlier` by just what Echo owed there: the search's move for the
+// level and the seed, which is one of the best, if it was Echo's turn, and otherwise nothing.
 pub spec fn Session.follows(self, earlier: Duel) -> Bool {
   if earlier.turn == :player or earlier.is_over() { return @duel == earlier }
-  any move: Move {
-    rival.is_best(earlier, move, @level.depth) and @duel == earlier.after(move)
-  }
+  rival.best_move(earlier, @level.depth, @seed) is some(move)
+    and rival.is_best(earlier, move, @level.depth)
+    and @duel == earlier.after(move)
 }
 
 pub fn Session.new(take duel: Duel, level: Level, seed: Int) -> Session {
@@ -86,6 +86,13 @@ pub fn Session.respond(edit self, line: Str) -> Text {
 
   // Only a line that names a level changes it.
   claim @level == if commands.parse(line) returns :set_level(level) { level } else { old @level }
+
+  // `level` shows the level that Echo and the hints go by.
+  claim if commands.parse(line) returns :show_level { result == "Echo plays at {@level.name}." }
+  claim if commands.parse(line) returns :hint
+      and rival.best_move(@duel, @level.depth, @seed) is some(move) {
+    result == advice(@duel, move)
+  }
 
   // Only the last note or `quit` ends the game.
   claim if not (old self).is_finished() {
@@ -141,10 +148,13 @@ fn Session.run(edit self, command: Command) -> Text {
 // The move for whoever's turn it is, which is Echo's own move or the player's hint.
 pub fn Session.best_move(self) -> Move? { rival.best_move(@duel, @level.depth, @seed) }
 
-fn Session.hint(self) -> Text {
-  move = @best_move() else fail Refusal.song_over
+fn Session.hint(self) -> Text { advice(@duel, @best_move() else fail Refusal.song_over) }
+
+pub fn advice(duel: Duel, move: Move) -> Text {
+  proved require duel.is_legal(move)
+
   typed = "{move.note.letter} {move.slot.track.length} {move.slot.step + 1}"
-  "Echo would play {typed}, for {rival.worth(@duel, move).with_noun("point", "points")}."
+  "Echo would play {typed}, for {rival.worth(duel, move).with_noun("point", "points")}."
 }
 
 fn Session.play(edit self, move: Move) -> Text {
