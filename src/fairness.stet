@@ -21,6 +21,7 @@ pub fn sung_out(duel: Duel, depth: Depth, seed: Int) -> Duel {
 
   var song = duel
   while best_move(song, depth, seed) is some(move) {
+    // Each move is one that the ending already counts on.
     invariant hinted_ending(song, depth, seed) == hinted_ending(duel, depth, seed)
     decreases 60 - song.pedal.now()
 
