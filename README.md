@@ -33,7 +33,8 @@ one that you time to sound before then scores twice. Beware of leaving two notes
 holds the third.
 
 `try E` shows what your E would win on each free step, and `hint` says what Echo would do in your
-place. There are also `board`, `help` and `quit`.
+place. `level easy`, `level normal` or `level hard` changes the level from then on, for Echo and for
+your hints, and `level` alone shows it. There are also `board`, `help` and `quit`.
 
 ## Playing a match
 In one song, the deal and the seat count for a lot. `--match N` plays 1 to 9 deals, starting at the
@@ -43,6 +44,11 @@ hint only draws it, so to win you have to outplay Echo.
 
 The standings follow each song, and `score` shows them at any time. Between songs the game waits for
 Enter, so that you can read the sheet. `quit` leaves the match with no winner.
+
+`level` works during a song and between songs, and lasts through the later ones. There's one exception,
+which keeps the match fair. While every move of yours has been the hint, a change in the middle of a
+deal is refused if the hints would then no longer draw. Once you've played any other move, no change is
+refused. NOTES.md has an open question about this.
 
 ## What's proved
 The notes and the points:
@@ -75,16 +81,26 @@ Echo:
   song, of which at least one full cycle is always left. No chord that it completes is too far off
   to count.
 - Echo's move is always legal, and is the best by plain minimax over those values, looking as far
-  ahead as the game's level says. Among equally good moves, none scores more itself.
+  ahead as the level in force says. Among equally good moves, none scores more itself.
 - The search picks the same move for either singer, given the same notes, cards, level and seed.
+
+The level:
+- A line that's read as `level`, with or without a name, or as a mistake, changes no note, hand, turn
+  or points, and starts no song.
+- Only a line that's read as `level` and a name changes the level, so it lasts from song to song. In a
+  single game that line always sets it. In a match it does unless every move of yours was the hint, and
+  the hints at the new level would end the deal with unequal totals.
+- `level` shows the level in force. Echo's move and the hint are both the search's move for that level
+  and the song's seed.
 
 A match:
 - It has two songs for each deal. The first is the single game's deal for its seed, and the seeds count
   up by one. Of matches of 1 to 9 deals, just those whose last seed would be too large are refused.
 - In a deal's two songs, each singer gets each hand once, in the same seat. Every song starts with empty
-  loops, and is played at the match's level and with its deal's seed.
-- If Echo's search picks every move for both singers, the totals end equal. That a hint shows that
-  move, and that Echo settles its ties the same way in play, is only tested.
+  loops, and is played at the level in force and with its deal's seed.
+- If each of your moves is the hint for that moment, the totals end equal, whatever levels you ask for.
+  That's so because a change is checked on every call, by singing the rest of the deal ahead, and is
+  refused if it would spoil the draw. How the hint's move is spelled out is only tested.
 - A finished song never changes, and a singer's total never falls, whatever you type.
 - A singer leads exactly when the sum of their points over the songs is higher than the other's.
 - Between songs, a blank line begins the very next song, with just Echo's first note if Echo leads. Any
@@ -98,7 +114,8 @@ The whole program:
 - Working out the answer to a line always comes to an end, Echo's search included.
 
 Apart from those two, the proofs are about the game's state. They start after the options and each line
-have been read, and stop before anything is turned into text.
+have been read. Except for the answers to `level` and `hint`, they stop before anything is turned into
+text.
 
 ## What's only tested
 - The list of chords and their points, and that the seed shuffles the whole deck.
@@ -107,8 +124,10 @@ have been read, and stop before anything is turned into text.
 - That `--level`, `--seed`, `--lead` and `--match` reach the game, that `--match` takes just 1 to 9, and
   that the levels look 1, 2 and 4 turns ahead.
 - That the seed settles Echo's remaining ties.
-- That a hint is the move that Echo would make at that level, and that a hint and `try` show what the
-  move really wins.
+- That a hint spells out its move as you'd type it, and that a hint and `try` show what the move really
+  wins.
+- The answers to a change of level, to a refused one and to a wrong one. That no change is refused
+  between deals or before a deal's first note.
 - Reading commands, quitting and the exit codes.
 - All that's printed, including the board, the verdict and the sheet music. That covers the sheet's two
   lines of totals, and that they match the announcements, the rows under the music and the verdict.
