@@ -46,11 +46,14 @@ The standings follow each song, and `score` shows them at any time. Between song
 Enter, so that you can read the sheet. `quit` leaves the match with no winner.
 
 `level` works during a song and between songs, and lasts through the later ones. There's one exception,
-which keeps the match fair. While every move of yours has been the hint, a change in the middle of a
-deal is refused if the hints would then no longer draw. Once you've played any other move, no change is
-refused. NOTES.md has an open question about this.
+which keeps the match fair. Until you play a move that isn't the hint, a change in the middle of a deal
+is refused if the hints would then no longer draw. That can happen even before your first move, if Echo
+leads. NOTES.md has an open question about this.
 
 ## What's proved
+The rules below are proved of the game's state. Reading what you type, and turning that state into
+text, are only tested, unless a rule says otherwise.
+
 The notes and the points:
 - From when it's recorded, a note sounds on exactly the beats that its step and loop dictate.
 - No note is ever erased or replaced, whatever you type.
@@ -85,37 +88,32 @@ Echo:
 - The search picks the same move for either singer, given the same notes, cards, level and seed.
 
 The level:
-- A line that's read as `level`, with or without a name, or as a mistake, changes no note, hand, turn
-  or points, and starts no song.
-- Only a line that's read as `level` and a name changes the level, so it lasts from song to song. In a
-  single game that line always sets it. In a match it does unless every move of yours was the hint, and
-  the hints at the new level would end the deal with unequal totals.
-- `level` shows the level in force. Echo's move and the hint are both the search's move for that level
-  and the song's seed.
+- A `level` line, even a wrong one, changes no note, hand, turn or points, and starts no song.
+- Only `level easy`, `level normal` or `level hard` changes the level, so it lasts from song to song.
+- A single game never refuses a change. A match refuses one just when you've played nothing but hints,
+  or nothing yet, and following the hints at the new level would end the deal with unequal totals.
+- The text that answers `level` alone names the level in force. Echo's moves and your hints are chosen
+  by the same search, at that level and with the song's seed.
 
 A match:
 - It has two songs for each deal. The first is the single game's deal for its seed, and the seeds count
   up by one. Of matches of 1 to 9 deals, just those whose last seed would be too large are refused.
 - In a deal's two songs, each singer gets each hand once, in the same seat. Every song starts with empty
   loops, and is played at the level in force and with its deal's seed.
-- If each of your moves is the hint for that moment, the totals end equal, whatever levels you ask for.
-  That's so because a change is checked on every call, by singing the rest of the deal ahead, and is
-  refused if it would spoil the draw. How the hint's move is spelled out is only tested.
+- If each of your moves is the hint for that moment, the match is a draw. The program checks this rule
+  at every change of level, and refuses a change that would break it. A hint from before a change isn't
+  covered: if you play it afterwards, you may win or lose.
 - A finished song never changes, and a singer's total never falls, whatever you type.
 - A singer leads exactly when the sum of their points over the songs is higher than the other's.
-- Between songs, a blank line begins the very next song, with just Echo's first note if Echo leads. Any
-  other line leaves every song as it was. So no line there records a note of yours or skips a song.
-- A line ends the match exactly when it leads to the last song's last note, or isn't blank and is read
-  as `quit`.
+- In the pause between songs, a blank line begins the very next song, with just Echo's first note if
+  Echo leads. Any other line leaves every song as it was. So no line there records a note of yours or
+  skips a song. That this pause follows every song but the last is only tested.
+- A line ends the match exactly when it's read as `quit` or leads to the last song's last note.
 
-The whole program:
+The whole program, with its reading and its text included:
 - No option or line makes it crash, as long as memory and stack don't run out, and Stet's libraries do
   what they claim. A line is held in memory whole, so an endless one does use it up.
 - Working out the answer to a line always comes to an end, Echo's search included.
-
-Apart from those two, the proofs are about the game's state. They start after the options and each line
-have been read. Except for the answers to `level` and `hint`, they stop before anything is turned into
-text.
 
 ## What's only tested
 - The list of chords and their points, and that the seed shuffles the whole deck.
