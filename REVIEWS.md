@@ -42,3 +42,32 @@ If rule 9 only has to hold while the level is left alone, the refusal can go, an
 README.md didn't say that the pause after every song but the last is only tested. In a scratch copy whose
 `Match.is_between_songs` was true only after the first song, so that a longer match could never go past
 its second, every claim was still proved. The tests do catch that slip.
+
+## 2027-01-08: a second look at the same code (f06508c)
+No bug found. This review looked where the one above didn't.
+
+### For the owner to decide
+Both points above are still open, and their inputs with `level hard` first and with `A 5 2` gave the same
+answers. The first has one more case, which NOTES.md names: **a player who never asks for a hint can be
+refused for a move of their own.** Run `--match 1 --seed 11`, and type `G 5 5` and `level hard`. The answer
+is `Echo stays at normal, to keep the match fair. Try again after a move that isn't the hint.`, since that
+move happens to be the hint. After `G 5 4`, the same change works.
+
+### What was tried
+- **What's drawn.** In 600 games and matches, at every level and in both seats, a separate model agreed
+  with each cell of the loops and the coming beats on 11,891 boards, and with their points to come. It also
+  agreed with 22,058 `try` tables, the staff, chords, parts and points of 975 sheets, 4,430 standings in
+  mid-song, and 108 quits in mid-match. No line of a board, a turn or a sheet was over 80 columns.
+- **A song's first five notes at hard,** which the last review left out. All 1,688 of Echo's moves and the
+  hints there were best by plain minimax, and none as good scored more itself.
+- **Whether harder is stronger.** Over 200 songs for each pair of levels, Echo at hard beat normal play by
+  9 points a song, and at normal beat easy play by 10. Leading cost 5 to 10 points, so it's harder, as
+  README.md says.
+- **The deal.** On 10,000 seeds, each note came to each singer about equally often, and neighboring seeds
+  were no more alike than distant ones. 200 runs with no `--seed` were repeated exactly by the title's seed.
+- **A real terminal.** Ctrl-D at both prompts and in mid-line, Ctrl-C, erasing, an arrow key, a pasted song,
+  stopping and resuming, a resize signal, a hang-up, a minute's idling, non-blocking mode and `| tee`.
+- **Odd input and output.** A byte at a time, a slow reader, closed input or output, a file that's partly
+  read, output appended to the input file, a byte order mark, Unicode spaces and digits, and 30 spellings of
+  the options.
+- The 14 cases in examples.jsonl, which differ only by the line for `level` that the ticket added.
