@@ -200,6 +200,29 @@ test "following every hint draws the match, whatever levels are asked for on the
   expect outcome(game.songs()) == "The match is a draw."
 }
 
+test "asking for hints at hard and playing them at easy doesn't win the match" {
+  var game = started(1, 1, :player, :normal)
+  while not game.is_finished() {
+    if game.is_between_songs() { _ = game.respond("") }
+    _ = game.respond("level hard")
+    hint = hint_in(edit game)
+    _ = game.respond("level easy")
+    _ = game.respond(hint)
+  }
+
+  expect total(game.songs(), :player) == total(game.songs(), :rival)
+}
+
+test "playing a hint from before a request for a level doesn't lose the match" {
+  var game = started(1, 1, :player, :normal)
+  expect hint_in(edit game) == "A 5 2"
+  _ = game.respond("level hard")
+  _ = game.respond("A 5 2")
+  follow_hints(edit game, 12)
+  expect game.is_finished()
+  expect total(game.songs(), :player) == total(game.songs(), :rival)
+}
+
 // The two numbers in "You 19, Echo 21."
 fn points_in(line: Str) -> (Int, Int) {
   (_, some(rest)) = line.cut_text("You ") else panic("there are no points")
