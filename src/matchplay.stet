@@ -1,6 +1,8 @@
 // The conversation in a match: each song is a single game, and there's a pause between two songs.
+part hinted_match
+
 import ./commands { Command }
-import ./duel { Duel }
+import ./duel { Duel, Move }
 import ./fairness { a_hint_keeps_the_lead, hinted_lead, hinted_leads_cancel, sung_out }
 import ./following { Following }
 import ./pedal { Singer, Slot }
@@ -33,6 +35,13 @@ pub type Match {
     every singer: Singer { total(@songs(), singer) >= total((old self).songs(), singer) }
   }
   claim every method { @schedule == old @schedule }
+  // From its first note on, both of a deal's songs are sung against the same Echo.
+  claim every method {
+    if @earlier.size / 2 == (old @earlier).size / 2
+        and (is_swapped((old @earlier).size) or (old @song).duel.pedal.now() > 0) {
+      @song.level == old @song.level
+    }
+  }
 
 spec fn Match.keeps_finished_songs(self, before: Match) -> Bool {
   every at, duel in before.songs() {

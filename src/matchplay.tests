@@ -223,6 +223,30 @@ test "playing a hint from before a request for a level doesn't lose the match" {
   expect total(game.songs(), :player) == total(game.songs(), :rival)
 }
 
+// Lines that cost no turn. They leave out hard, whose search is too slow for so many matches.
+const asides: List<Text> = [
+  "level easy", "level normal", "level", "level loud", "hint", "try E", "board", "score", "help",
+  "E 4 9",
+]
+
+test "any hint of the turn draws the match, whatever else is typed" (seed: i32) {
+  var game = started(seed, 2, each(Singer.all)), rng = random.new(seed)
+  while not game.is_finished() {
+    var hints = List<Text>()
+    for _ in 0..rng.below(20) {
+      reply = game.respond(rng.choice(asides) else panic("there are asides"))
+      if reply.strip_prefix("Echo would play ") is some(rest) { hints.push(rest.cut(',').0) }
+    }
+
+    // Asking a copy leaves this player without a hint, unless they asked for one above.
+    var onlooker = copy game
+    line: Text = rng.choice(hints) else hint_in(edit onlooker)
+    _ = game.respond(if game.is_between_songs() { "" } else { line })
+  }
+
+  expect outcome(game.songs()) == "The match is a draw."
+}
+
 // The two numbers in "You 19, Echo 21."
 fn points_in(line: Str) -> (Int, Int) {
   (_, some(rest)) = line.cut_text("You ") else panic("there are no points")
