@@ -418,6 +418,123 @@ test "between songs, level takes the reminder's place, and the game goes on wait
   })
 }
 
+test "after Echo's first note, a change of level waits for the next deal" with scenarios {
+  with_game(() => {
+    expect levels_and_verdicts(
+      "--match 2 --seed 1",
+      "level hard, level, hint, D 4 3, A 4 1, A 4 2, C 5 3, D 3 3, G 5 5, level, , "
+        + "E 3 1, E 5 4, D 4 4, A 3 2, F 5 1, B 5 2, level, , "
+        + "F 5 2, D 5 4, D 4 2, C 3 1, B 5 1, C 5 3, , E 4 3, E 4 1, E 3 3, A 4 4, A 5 5, G 3 2",
+    ) == """
+      DUEL ON A LOOP PEDAL (seed 1, normal, match of 4 songs)
+      Echo stays at normal for this deal, and plays at hard from song 3.
+      Echo stays at normal for this deal, and plays at hard from song 3.
+      Echo would play D 4 3, for 0 points.
+      You 10, Echo 6. You win!
+      Next song (Enter, or quit)?
+      Echo stays at normal for this deal, and plays at hard from song 3.
+      Next song (Enter, or quit)?
+      You 6, Echo 10. Echo wins.
+      Next song (Enter, or quit)?
+      Echo plays at hard.
+      Next song (Enter, or quit)?
+      You 14, Echo 13. You win!
+      Next song (Enter, or quit)?
+      You 13, Echo 14. Echo wins.
+      """
+  })
+}
+
+test "between a deal's songs, a later request replaces the waiting one, and a wrong one doesn't"
+    with scenarios {
+  with_game(() => {
+    expect levels_and_verdicts(
+      "--match 2 --seed 1",
+      "D 4 3, A 4 1, A 4 2, C 5 3, D 3 3, G 5 5, level hard,   LEVEL   Easy , level loud, level, "
+        + "score, , E 3 1, E 5 4, D 4 4, A 3 2, F 5 1, B 5 2, , level, hint, C 5 3, quit",
+    ) == """
+      DUEL ON A LOOP PEDAL (seed 1, normal, match of 4 songs)
+      You 10, Echo 6. You win!
+      Next song (Enter, or quit)?
+      Echo stays at normal for this deal, and plays at hard from song 3.
+      Next song (Enter, or quit)?
+      Echo stays at normal for this deal, and plays at easy from song 3.
+      Next song (Enter, or quit)?
+      Type level and easy, normal or hard, as in level hard.
+      Next song (Enter, or quit)?
+      Echo stays at normal for this deal, and plays at easy from song 3.
+      Next song (Enter, or quit)?
+      Next song (Enter, or quit)?
+      You 6, Echo 10. Echo wins.
+      Next song (Enter, or quit)?
+      Echo plays at easy.
+      Echo would play C 5 3, for 0 points.
+      You leave the match unfinished.
+      """
+  })
+}
+
+test "a change waits whether or not the player's move was the hint, and can be canceled"
+    with scenarios {
+  with_game(() => {
+    expect levels_and_verdicts("--match 2 --seed 11", "G 5 5, level hard, hint, F 3 2, quit") == """
+      DUEL ON A LOOP PEDAL (seed 11, normal, match of 4 songs)
+      Echo stays at normal for this deal, and plays at hard from song 3.
+      Echo would play F 3 2, for 0 points.
+      You leave the match unfinished.
+      """
+    expect levels_and_verdicts(
+      "--match 3 --seed 11",
+      "G 5 4, level hard, F 3 1, level normal, level, D 3 3, A 4 3, E 4 2, A 5 1, , "
+        + "G 5 2, E 4 1, C 3 3, G 5 4, D 5 3, F 5 1, level, , F 4 3, level easy, quit",
+    ) == """
+      DUEL ON A LOOP PEDAL (seed 11, normal, match of 6 songs)
+      Echo stays at normal for this deal, and plays at hard from song 3.
+      Echo now plays at normal.
+      Echo plays at normal.
+      You 17, Echo 15. You win!
+      Next song (Enter, or quit)?
+      You 21, Echo 19. You win!
+      Next song (Enter, or quit)?
+      Echo plays at normal.
+      Next song (Enter, or quit)?
+      Echo stays at normal for this deal, and plays at easy from song 5.
+      You leave the match unfinished.
+      """
+  })
+}
+
+test "a player who leads fixes a deal's level by a note or a hint, and by nothing else"
+    with scenarios {
+  with_game(() => {
+    expect levels_and_verdicts(
+      "--match 2 --seed 1 --lead",
+      "try A, board, F 3 1, level easy, A 5 2, level hard, G 5 3, C 3 2, A 5 4, B 3 1, D 3 3, , "
+        + "G 4 1, F 4 4, E 4 2, E 4 3, A 5 1, B 5 5, level, hint, level normal, , "
+        + "level easy, hint, level hard, level, D 5 3, quit",
+    ) == """
+      DUEL ON A LOOP PEDAL (seed 1, normal, match of 4 songs)
+      Echo now plays at easy.
+      Echo stays at easy for this deal, and plays at hard from song 3.
+      You 28, Echo 34. Echo wins.
+      Next song (Enter, or quit)?
+      You 34, Echo 28. You win!
+      Next song (Enter, or quit)?
+      Echo plays at hard.
+      Next song (Enter, or quit)?
+      Press Enter for the next song, or type quit.
+      Next song (Enter, or quit)?
+      Echo now plays at normal.
+      Next song (Enter, or quit)?
+      Echo now plays at easy.
+      Echo would play D 5 3, for 0 points.
+      Echo stays at easy, since this is the last deal. Next time, use --level hard.
+      Echo plays at easy.
+      You leave the match unfinished.
+      """
+  })
+}
+
 test "the rules and help list level under hint, and its answer is one line" with scenarios {
   with_game(() => {
     for options in ["--seed 11", "--seed 11 --match 1"] {
