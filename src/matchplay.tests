@@ -247,6 +247,70 @@ test "any hint of the turn draws the match, whatever else is typed" (seed: i32) 
   expect outcome(game.songs()) == "The match is a draw."
 }
 
+// The rules for a match's level, as a player could keep track of them.
+data LevelModel { in_force: Level, waiting: Level? = none, is_fixed: Bool = false }
+
+// Returns none unless the line shows or asks for a level. `next_song` is the number of the next
+// deal's first song, if there is one.
+fn LevelModel.answer(edit self, line: Str, next_song: Int?) -> Text? {
+  if line != "level" {
+    asked = try Level.from_name(try line.strip_prefix("level "))
+    if not @is_fixed or asked == @in_force {
+      @in_force = asked
+      @waiting = none
+      return "Echo now plays at {asked.name}."
+    }
+
+    if next_song is none {
+      return "Echo stays at {@in_force.name}, since this is the last deal. "
+        + "Next time, use --level {asked.name}."
+    }
+
+    @waiting = asked
+  }
+
+  (some(waiting), some(song)) = (@waiting, next_song) else return "Echo plays at {@in_force.name}."
+  "Echo stays at {@in_force.name} for this deal, and plays at {waiting.name} from song {song}."
+}
+
+// Each song is also played as a single game at the model's level, to check Echo's moves and the
+// hints.
+test "whatever is typed, a change of level works at once or from the next deal, as it says" (
+  seed: i32,
+) {
+  deals = each(1, 3)
+  var game = started(seed, deals, each(Singer.all)), rng = random.new(seed)
+  var model = LevelModel { in_force: :easy }
+  for song in 0..2 * deals {
+    deal = song / 2
+    next_song: Int? = if deal + 1 < deals { 2 * deal + 3 } else { none }
+    var single = Session(game.schedule.opening(song), model.in_force, seed + deal)
+    begun = single.advance()
+    if song > 0 { expect game.respond("").ends_with(begun) }
+    if single.duel.pedal.now() > 0 { model.is_fixed = true }
+
+    while not game.is_finished() {
+      is_aside = rng.chance(0.75)
+      if not is_aside and single.is_finished() { break }
+      lines = if is_aside { asides } else { single.duel.moves().map(move => typed(move)) }
+      line = rng.choice(lines) else panic("there's nothing to type")
+      reply = game.respond(line)
+      if model.answer(line, next_song) is some(answer) {
+        expect reply == answer
+        _ = single.respond("level {model.in_force.name}")
+      } else if not single.is_finished() and (line == "hint" or not is_aside) {
+        expect reply.starts_with(single.respond(line))
+        model.is_fixed = true
+        if single.is_finished() and song % 2 == 1 {
+          model = LevelModel { in_force: model.waiting else model.in_force }
+        }
+      }
+    }
+  }
+
+  expect game.is_finished()
+}
+
 // The two numbers in "You 19, Echo 21."
 fn points_in(line: Str) -> (Int, Int) {
   (_, some(rest)) = line.cut_text("You ") else panic("there are no points")
