@@ -1,7 +1,7 @@
 # Notes
 
 ## Open questions about the spec
-- **May `level` spoil the draw that rule 9 promises?** The ticket for `level` lets it work at any prompt, and doesn't mention rule 9. But if a deal's two songs are played at different levels, following every hint can win or lose the match. So rule 9 is kept, and just the changes that would break it are refused, as the last rules of a match say. That includes some at a match's first prompt, when Echo has played and I haven't. If rule 9 only has to hold while the level is left alone, the refusal can go.
+None.
 
 ## Rules that must always hold
 1. Once I record a note, it sounds every time its loop comes round to it, and on no other beat.
@@ -12,11 +12,12 @@
 6. The computer values a note over the whole combined cycle, and not just the next few beats.
 7. On the printed score, each singer's points brought forward are those announced during play, and their points for the finale are the sum of their row under the music.
 8. Those two numbers add up to the singer's points in the verdict.
-9. A match is fair. Each singer gets each hand once, in the same seat, so following every hint always draws the match.
+9. A match is fair. Each singer gets each hand once, in the same seat, so following every hint always draws the match. That holds whatever else I type, if each of my moves is one that `hint` named at any time during that turn, or would have named just then.
 10. A singer's total in a match is the sum of their songs, and never falls. A finished song's row is its verdict, and never changes.
 11. A line typed between songs never records a note of mine or skips a song.
 12. A `level` line costs nothing. It never changes a note, a hand, the turn or anyone's points, and never starts a song.
-13. Echo's moves and my hints always go by the level that `level` would show at that moment.
+13. Echo's moves and my hints always go by the level that `level` would show as in force at that moment. In a match, that's one level for both songs of a deal.
+14. When I'm told that Echo plays at a level from a certain song, it does, unless I ask for another.
 
 ## Other rules
 - The rivals are one person and the computer.
@@ -26,7 +27,7 @@
 - Equal points are a draw.
 - Among equally good moves, Echo prefers the one that scores most itself, and then goes by the seed.
 - A hint looks as far ahead as Echo does at the level in force. Hints and tries are free and unlimited.
-- `level easy`, `level normal` or `level hard` sets the level until it's changed again, and answers `Echo now plays at hard.`, even if that was the level already. `level` alone answers `Echo plays at normal.` Anything else after `level` changes nothing, and is told what to type. The rules and `help` list it under `hint`.
+- `level easy`, `level normal` or `level hard` sets the level until it's changed again, and answers `Echo now plays at hard.`, even if that was the level already. `level` alone answers `Echo plays at normal.` Anything else after `level` changes nothing, and is told what to type. The rules and `help` list it under `hint`. In a match, a change may have to wait, as below.
 - `--level` gives the level at the start, which is the one in the title. After a change, the seed settles ties as in a game begun at the new level.
 - The printed score is both music and points. The music shows just the finale, beats 61 to 120.
 - Directly under its legend, the score gives the points brought forward from beats 1 to 60, which include the bar after the last turn. Between the music and the verdict, with a blank line on each side, it gives those won in the finale. Both lines name You first, and appear even when a number is 0.
@@ -44,6 +45,7 @@
 - Total points decide the match, however many songs each singer won. Equal totals are a draw.
 - After every song but the last, the game waits. An empty line, or one of only spaces or tabs, starts the next song. `score`, `level`, `help` and `quit` work, and any other line, even a move or `board`, only gets a reminder.
 - Leaving a match prints the standings, and then its own farewell in place of the song's.
-- A change of level lasts through the later songs.
-- To keep rule 9, a change of level is refused if every move of mine in the match so far was the hint, and following the hints at the new level wouldn't draw. The answer is then `Echo stays at normal, to keep the match fair. Try again after a move that isn't the hint.` So a change always works between deals, before a deal's first note, and once I've played any other move.
-- A move counts as the hint if `hint` would have named it just then, whether or not I asked. A hint from before a change of level no longer counts.
+- Only a deal's first note or hint fixes its level. `try`, `board`, a refused move and a `hint` in a pause don't, and it makes no difference whether my moves were the hints.
+- While the level is fixed, a request for another waits, and answers `Echo stays at normal for this deal, and plays at hard from song 3.` `level` alone then repeats that, and a wrong `level` line leaves the change waiting. A request for the level in force cancels it, and answers `Echo now plays at normal.`
+- A waiting change takes effect, with nothing printed, as soon as the deal's second song is over, so `level` shows it in the pause. It lasts through the later deals.
+- Once the last deal's level is fixed, a request for another changes nothing, and nothing waits. It answers `Echo stays at normal, since this is the last deal. Next time, use --level hard.`

@@ -1,34 +1,18 @@
 // The deal and the seat give neither singer an edge in a match.
 import ./duel { Duel }
 import ./mirror { mirrors, play_is_mirrored, points_are_mirrored }
-import ./rival { Depth, best_move, best_move_is_mirrored }
-import ./schedule { Schedule }
+import ./rival { Depth, Level, best_move, best_move_is_mirrored }
+import ./schedule { Schedule, is_swapped }
 import ./standings { leader }
 
 // How a song ends if the player follows every hint from here on.
-pub spec fn hinted_ending(duel: Duel, depth: Depth, seed: Int) -> Duel {
+spec fn hinted_ending(duel: Duel, depth: Depth, seed: Int) -> Duel {
   opaque
 
   decreases 60 - duel.pedal.now()
 
   move = best_move(duel, depth, seed) else return duel
   hinted_ending(duel.after(move), depth, seed)
-}
-
-pub fn sung_out(duel: Duel, depth: Depth, seed: Int) -> Duel {
-  claim result == hinted_ending(duel, depth, seed)
-  claim terminates
-
-  var song = duel
-  while best_move(song, depth, seed) is some(move) {
-    // Each move is one that the ending already counts on.
-    invariant hinted_ending(song, depth, seed) == hinted_ending(duel, depth, seed)
-    decreases 60 - song.pedal.now()
-
-    song = song.after(move)
-  }
-
-  song
 }
 
 // How far the player ends ahead of Echo, by following every hint from here on.
@@ -49,7 +33,7 @@ pub proof fn a_hint_keeps_the_lead(duel: Duel, depth: Depth, seed: Int) {
 }
 
 // At any one level, what the hints win in a song they lose in its mirror.
-pub proof fn hinted_leads_cancel(a: Duel, b: Duel, depth: Depth, seed: Int) {
+proof fn hinted_leads_cancel(a: Duel, b: Duel, depth: Depth, seed: Int) {
   require mirrors(a, b)
   decreases 60 - a.pedal.now()
   claim hinted_lead(a, depth, seed) + hinted_lead(b, depth, seed) == 0
@@ -62,6 +46,18 @@ pub proof fn hinted_leads_cancel(a: Duel, b: Duel, depth: Depth, seed: Int) {
     points_are_mirrored(a, b, :player)
     points_are_mirrored(a, b, :rival)
   }
+}
+
+// `song` is the deal's first.
+pub proof fn hints_draw_a_deal(schedule: Schedule, song: Size, level: Level) {
+  require song < schedule.song_count(), not is_swapped(song)
+
+  spec first = schedule.opening(song)
+  spec second = schedule.opening(song + 1)
+  spec seed = schedule.seed_of(song)
+  claim hinted_lead(first, level.depth, seed) + hinted_lead(second, level.depth, seed) == 0
+
+  hinted_leads_cancel(first, second, level.depth, seed)
 }
 
 // Sings a whole match in which the search chooses every move, as it does when each hint is

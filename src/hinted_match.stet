@@ -10,9 +10,10 @@ pub fn winner_by_hints(schedule: Schedule, level: Level, lines: [Text]) -> Singe
   var game = Match(schedule, level), named = List<Move>()
   _ = game.start()
   for line in lines {
-    invariant game.awaits_player() and game.following.is_every_hint()
+    invariant game.awaits_player() and game.hinted_lead() == 0
 
     // Once a hint is given, it stays the hint until the turn is played.
+    invariant named.is_empty() or game.has_hinted
     invariant every hint in named { game.song.best_move() == hint }
 
     if game.is_finished() { break }
@@ -26,5 +27,6 @@ pub fn winner_by_hints(schedule: Schedule, level: Level, lines: [Text]) -> Singe
     _ = game.respond(line)
   }
 
+  proof a_hint_keeps_the_lead(game.song.duel, game.song.level.depth, game.song.seed)
   if game.song.duel.is_over() and game.is_last_song() { leader(game.songs()) } else { none }
 }

@@ -418,6 +418,37 @@ test "between songs, level takes the reminder's place, and the game goes on wait
   })
 }
 
+test "a hint fixes the last deal's level, so playing it draws" with scenarios {
+  with_game(() => {
+    songs = ["G 4 4, A 5 4, A 3 2, D 5 1, D 5 5, B 5 2", "G 4 1, A 5 3, D 4 2, B 3 3, F 3 1, E 4 3"]
+    asking = "level hard, hint, level easy, "
+    typed = songs.map(song => asking + song.replace(", ", ", {asking}")).join(", , ")
+    printed = levels_and_verdicts("--match 1 --seed 1 --lead", typed)
+    for move in songs.join(", ").split_text(", ") {
+      expect printed.contains("Echo now plays at hard.\nEcho would play {move},")
+    }
+
+    stays = "Echo stays at hard, since this is the last deal. Next time, use --level easy."
+    expect printed.count(stays) == 12
+    expect printed.contains("You 13, Echo 15. Echo wins.")
+    expect printed.ends_with("You 15, Echo 13. You win!")
+
+    expect levels_and_verdicts(
+      "--match 1 --seed 1 --lead",
+      "hint, level hard, level, A 5 2, G 5 3, A 3 2, D 3 1, D 3 3, B 4 2, , "
+        + "G 4 1, A 5 4, B 5 1, F 4 4, D 5 5, E 4 3",
+    ) == """
+      DUEL ON A LOOP PEDAL (seed 1, normal, match of 2 songs)
+      Echo would play A 5 2, for 0 points.
+      Echo stays at normal, since this is the last deal. Next time, use --level hard.
+      Echo plays at normal.
+      You 20, Echo 9. You win!
+      Next song (Enter, or quit)?
+      You 9, Echo 20. Echo wins.
+      """
+  })
+}
+
 test "after Echo's first note, a change of level waits for the next deal" with scenarios {
   with_game(() => {
     expect levels_and_verdicts(

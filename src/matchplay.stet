@@ -3,43 +3,44 @@ part hinted_match
 
 import ./commands { Command }
 import ./duel { Duel, Move }
-import ./fairness { a_hint_keeps_the_lead, hinted_lead, hinted_leads_cancel, sung_out }
-import ./following { Following }
+import ./fairness { a_hint_keeps_the_lead, hinted_lead, hints_draw_a_deal }
 import ./pedal { Singer, Slot }
 import ./rival { Level }
 import ./schedule { Schedule, is_swapped }
-import ./session { Session, advice, briefing }
+import ./session { Session, advice, briefing, now_plays_at, plays_at }
 import ./standings { leader, outcome, standings, total }
 
 const rules = "{briefing}\n  score       show the match so far\n  help, quit"
 const reminder = "Press Enter for the next song, or type quit."
 
 // `song` is the latest to have begun, so during a pause it's the one that has just ended. Its level
-// is the match's, and passes to the next song.
+// is its deal's.
 pub type Match {
   schedule: Schedule,
   earlier: List<Duel> = [],
   song: Session,
-  following: Following = Following(),
+  next_level: Level,         // The next deal starts at this level.
+  has_hinted: Bool = false,  // Whether the player has had a hint in this song.
   has_quit: Bool = false,
 }
   claim @earlier.size < @schedule.song_count()
   claim @song.seed == @schedule.seed_of(@earlier.size)
   // No song is left before its end.
   claim every duel in @earlier { duel.is_over() }
-  // A player who has followed every hint is always on course for a draw.
-  claim if @following.is_every_hint() { @hinted_lead(@song.level) == 0 }
+  // Until its first note, a song is as it was dealt.
+  claim if @song.duel.pedal.now() == 0 { @song.duel == @schedule.opening(@earlier.size) }
+  // A change only waits in a deal that has begun, and that has another after it.
+  claim if not @has_deal_begun() or @is_last_deal() { @next_level == @song.level }
   // Whatever is typed, a finished song stays as it ended, and no total falls.
   claim every method { @keeps_finished_songs(old self) }
   claim every method {
     every singer: Singer { total(@songs(), singer) >= total((old self).songs(), singer) }
   }
   claim every method { @schedule == old @schedule }
-  // From its first note on, both of a deal's songs are sung against the same Echo.
+  // From its first note or hint on, both of a deal's songs are sung against the same Echo.
   claim every method {
-    if @earlier.size / 2 == (old @earlier).size / 2
-        and (is_swapped((old @earlier).size) or (old @song).duel.pedal.now() > 0) {
-      @song.level == old @song.level
+    if @earlier.size / 2 == (old @earlier).size / 2 and (old self).has_deal_begun() {
+      @has_deal_begun() and @song.level == old @song.level
     }
   }
 
@@ -49,43 +50,30 @@ spec fn Match.keeps_finished_songs(self, before: Match) -> Bool {
   }
 }
 
-// How far the player leads at the end of this deal, by following every hint from here at a level.
-spec fn Match.hinted_lead(self, level: Level) -> Int {
+// How far the player leads at the end of this deal, by following every hint from here.
+spec fn Match.hinted_lead(self) -> Int {
   next = @earlier.size + 1
   to_come = if is_swapped(@earlier.size) or next >= @schedule.song_count() {
     0
   } else {
-    hinted_lead(@schedule.opening(next), level.depth, @song.seed)
+    hinted_lead(@schedule.opening(next), @song.level.depth, @song.seed)
   }
 
   @earlier.sum(song => song.points(:player))
     - @earlier.sum(song => song.points(:rival))
-    + hinted_lead(@song.duel, level.depth, @song.seed)
+    + hinted_lead(@song.duel, @song.level.depth, @song.seed)
     + to_come
-}
-
-// Following every hint draws the match, whatever levels were asked for on the way.
-pub proof fn no_change_of_level_spoils_the_draw(game: Match) {
-  require game.following.is_every_hint(), game.song.duel.is_over(), game.is_last_song()
-  claim leader(game.songs()) is none
-
-  a_hint_keeps_the_lead(game.song.duel, game.song.level.depth, game.song.seed)
 }
 
 pub spec fn Match.awaits_player(self) -> Bool { @song.awaits_player() }
 
 pub fn Match.new(schedule: Schedule, level: Level) -> Match {
   claim result.songs() == [schedule.opening(0)] and not result.is_finished()
-  claim result.schedule == schedule and result.song.level == level
-  claim result.following.is_every_hint()
+  claim result.schedule == schedule and result.level() == level and not result.has_deal_begun()
+  claim result.hinted_lead() == 0
 
-  proof hinted_leads_cancel(
-    schedule.opening(0),
-    schedule.opening(1),
-    level.depth,
-    schedule.seed_of(0),
-  )
-  Match { schedule, song: session_for(schedule, level, 0) }
+  proof hints_draw_a_deal(schedule, 0, level)
+  Match { schedule, song: session_for(schedule, level, 0), next_level: level }
 }
 
 fn session_for(schedule: Schedule, level: Level, song: Size) -> Session {
@@ -103,40 +91,52 @@ pub fn Match.is_between_songs(self) -> Bool { @song.duel.is_over() and not @is_l
 
 pub fn Match.is_finished(self) -> Bool { @has_quit or (@song.duel.is_over() and @is_last_song()) }
 
-// Whether following every hint from here, at this level, ends the deal with equal totals. Then it
-// draws the match, since each later deal is drawn.
-fn Match.hints_draw(self, level: Level) -> Bool {
-  claim result == (@hinted_lead(level) == 0)
+fn Match.first_song_of_next_deal(self) -> Size { (@earlier.size / 2 + 1) * 2 }
 
-  at = @earlier.size
-  var songs = @earlier + [sung_out(@song.duel, level.depth, @song.seed)]
-  prove songs.sum(song => song.points(:player)) - songs.sum(song => song.points(:rival))
-    == @earlier.sum(song => song.points(:player))
-      - @earlier.sum(song => song.points(:rival))
-      + hinted_lead(@song.duel, level.depth, @song.seed)
-  if not is_swapped(at) {
-    songs.push(sung_out(@schedule.opening(at + 1), level.depth, @song.seed))
+fn Match.is_last_deal(self) -> Bool { @first_song_of_next_deal() == @schedule.song_count() }
+
+// A deal begins with its first note or hint, which fixes its level until it's over.
+fn Match.has_deal_begun(self) -> Bool {
+  is_swapped(@earlier.size) or @song.duel.pedal.now() > 0 or @has_hinted
+}
+
+fn Match.is_deal_over(self) -> Bool { is_swapped(@earlier.size) and @song.duel.is_over() }
+
+// The level in force. A change is waiting if this isn't `next_level`.
+fn Match.level(self) -> Level {
+  if @is_deal_over() { @next_level } else { @song.level }
+}
+
+fn Match.show_level(self) -> Text {
+  if @next_level == @level() { return plays_at(@level()) }
+  change_waits(@level(), @next_level, @first_song_of_next_deal())
+}
+
+fn change_waits(from: Level, to: Level, song: Size) -> Text {
+  "Echo stays at {from.name} for this deal, and plays at {to.name} from song {song + 1}."
+}
+
+fn Match.request_level(edit self, level: Level) -> Text {
+  proved require not @is_finished()
+
+  if not @has_deal_begun() {
+    proof hints_draw_a_deal(@schedule, @earlier.size, @song.level)
+    proof hints_draw_a_deal(@schedule, @earlier.size, level)
+    @song = Session(@song.duel, level, @song.seed)
+  } else if @is_last_deal() and level != @level() {
+    return "Echo stays at {@level().name}, since this is the last deal. "
+      + "Next time, use --level {level.name}."
   }
 
-  prove songs.sum(song => song.points(:player)) - songs.sum(song => song.points(:rival))
-    == @hinted_lead(level)
-
-  leader(songs) is none
-}
-
-// A player who has followed every hint is owed a draw, which a change of level could spoil.
-fn Match.allows(edit self, level: Level) -> Bool {
-  level == @song.level or not @following.check() or @hints_draw(level)
-}
-
-fn refusal(level: Level) -> Text {
-  "Echo stays at {level.name}, to keep the match fair. Try again after a move that isn't the hint."
+  @next_level = level
+  if @level() == level { now_plays_at(level) } else { @show_level() }
 }
 
 pub fn Match.start(edit self) -> Text {
   claim terminates
   claim @awaits_player() and @earlier == old @earlier and @song.follows(old @song.duel)
-  claim @song.level == old @song.level and @following == old @following
+  claim @song.level == old @song.level and @next_level == old @next_level
+  claim @has_hinted == old @has_hinted and @hinted_lead() == (old self).hinted_lead()
 
   "{rules}\n\n{@begin_song()}"
 }
@@ -163,22 +163,35 @@ pub fn Match.respond(edit self, line: Str) -> Text {
       and every slot: Slot { @song.duel.pedal.at(slot)?.singer != :player }
   }
 
-  // Only a line that names a level changes it, so it lasts from song to song. That line is only
-  // refused if it would spoil the draw of a player who has followed every hint.
+  // The next deal is to be at the level last asked for. Only the last deal turns a request away,
+  // and only once it has begun.
   claim if commands.parse(line) returns :set_level(level)
-      and (not (old @following).is_every_hint() or (old self).hinted_lead(level) == 0) {
-    @song.level == level
+      and not ((old self).is_last_deal() and (old self).has_deal_begun()) {
+    @next_level == level
   } else {
-    @song.level == old @song.level
+    @next_level == old @next_level
   }
 
-  // Only a legal move that isn't the hint counts as leaving the hints.
-  claim if commands.parse(line) returns :record(move) and (old @song.duel).is_legal(move) {
-    @following.is_every_hint()
-      == ((old @following).is_every_hint() and (old @song).best_move() == move)
+  // That level is in force, except from when a deal has begun until it's over.
+  claim if (old self).has_deal_begun() and not (old self).is_deal_over() and not @is_deal_over() {
+    @level() == (old self).level()
   } else {
-    @following.is_every_hint() == (old @following).is_every_hint()
+    @level() == @next_level
   }
+
+  // Echo's moves go by the level that was in force when the line was typed.
+  claim if @songs() != (old self).songs() { @song.level == (old self).level() }
+
+  // Only a hint that's given counts as one, and it counts until the next song.
+  claim @has_hinted
+    == ((old @has_hinted and @earlier.size == (old @earlier).size)
+      or (commands.parse(line) returns :hint and not (old self).is_between_songs()))
+
+  // Only a legal move that isn't the hint changes where the hints lead.
+  claim @hinted_lead() == (old self).hinted_lead()
+    or (commands.parse(line) returns :record(move)
+      and (old @song.duel).is_legal(move)
+      and (old @song).best_move() != move)
 
   // A `level` line costs nothing, whatever follows that word.
   claim if commands.parse(line) returns :show_level | :set_level(_)
@@ -186,13 +199,17 @@ pub fn Match.respond(edit self, line: Str) -> Text {
     @songs() == (old self).songs()
   }
 
-  // `level` shows the level that Echo and the hints go by.
-  claim if commands.parse(line) returns :show_level {
-    result == "Echo plays at {@song.level.name}."
+  // `level` shows the level that Echo and the hints go by, and any change that's waiting.
+  claim if commands.parse(line) returns :show_level and @next_level == @level() {
+    result == "Echo plays at {@level().name}."
+  }
+
+  claim if commands.parse(line) returns :show_level | :set_level(_) and @next_level != @level() {
+    result == change_waits(@level(), @next_level, @earlier.size - @earlier.size % 2 + 2)
   }
 
   claim if commands.parse(line) returns :hint and @song.best_move() is some(move) {
-    result == advice(@song.duel, move)
+    result == advice(@song.duel, move) and @song.level == @level()
   }
 
   // Only the last song's last note, or `quit`, ends the match.
@@ -208,8 +225,8 @@ pub fn Match.respond(edit self, line: Str) -> Text {
 
   match command {
     some(:score) => standings(@songs())
-    some(:set_level(level)) if not @allows(level) => refusal(@song.level)
-    some(:show_level) | some(:set_level(_)) => @song.respond(line)
+    some(:show_level) => @show_level()
+    some(:set_level(level)) => @request_level(level)
     some(:help) => rules
     some(:quit) => @quit()
     else => if @is_between_songs() { reminder } else { @respond_in_song(line, command) }
@@ -225,16 +242,15 @@ pub fn Match.quit(edit self) -> Text {
 
 fn Match.respond_in_song(edit self, line: Str, command: Command?) -> Text {
   proved require @awaits_player() and not (commands.parse(line) returns :set_level(_))
-  proved require if commands.parse(line) returns :record(move) { command == :record(move) }
 
-  before = @song
+  spec before = @song
   var reply = @song.respond(line)
   proof a_hint_keeps_the_lead(before.duel, before.level.depth, before.seed)
   proof if before.best_move() is some(hint) {
     a_hint_keeps_the_lead(before.duel.after(hint), before.level.depth, before.seed)
   }
 
-  if command is some(:record(move)) and @song.duel != before.duel { @following.add(before, move) }
+  if command == :hint { @has_hinted = true }
   if @song.duel.is_over() {
     reply.add("\n\n{standings(@songs())}")
     if @is_last_song() { reply.add("\n\n{outcome(@songs())}") }
@@ -247,18 +263,12 @@ fn Match.next_song(edit self) -> Text {
   proved require @is_between_songs()
 
   spec next = @earlier.size + 1
-  proof if not is_swapped(next) {
-    hinted_leads_cancel(
-      @schedule.opening(next),
-      @schedule.opening(next + 1),
-      @song.level.depth,
-      @schedule.seed_of(next),
-    )
-  }
-
+  proof if not is_swapped(next) { hints_draw_a_deal(@schedule, next, @next_level) }
   proof a_hint_keeps_the_lead(@song.duel, @song.level.depth, @song.seed)
+  level = @level()
   @earlier.push(@song.duel)
-  @song = session_for(@schedule, @song.level, @earlier.size)
+  @song = session_for(@schedule, level, @earlier.size)
+  @has_hinted = false
   @begin_song()
 }
 

@@ -65,19 +65,21 @@ test "level works in a song and after it, and costs nothing" {
   expect game.respond(each("level x", "level 4 2"))
     == "Type level and easy, normal or hard, as in level hard."
   expect game == before
-  expect game.respond("LEVEL  hard") == "Echo now plays at hard."
-  expect game.respond("level") == "Echo plays at hard."
+  waiting = "Echo stays at easy for this deal, and plays at hard from song 3."
+  expect game.respond("LEVEL  hard") == waiting
+  expect game.respond("level") == waiting
   expect game.songs() == before.songs() and not game.is_finished()
 }
 
-test "a level that's set in a song or after it lasts through the later songs" {
-  var game = started(11, 2)
+test "a level that's asked for in a song or after it lasts through the later deals" {
+  var game = started(11, 3)
   _ = game.respond("A 3 1")
   if each(false, true) { _ = finish_song(edit game) }
   _ = game.respond("level normal")
-  for song in 1..4 {
+  for song in 1..6 {
     _ = finish_song(edit game)
-    var single = Session(game.schedule.opening(song), :normal, 11 + song / 2)
+    level: Level = if song < 2 { :easy } else { :normal }
+    var single = Session(game.schedule.opening(song), level, 11 + song / 2)
     expect game.respond("").ends_with(single.advance())
     expect game.song == single
   }
@@ -130,58 +132,15 @@ fn follow_hints(edit game: Match, prompts: Int) {
   }
 }
 
-const stays_easy =
-  "Echo stays at easy, to keep the match fair. Try again after a move that isn't the hint."
-
-test "a change of level is refused just when following every hint would no longer draw" {
-  // If the change at each prompt were made, the hints would lead to these totals.
-  (prompts, level, totals) = each(
-    (0, Level.hard, (13, 13)),
-    (1, Level.hard, (30, 32)),
-    (2, Level.normal, (40, 40)),
-    (2, Level.hard, (33, 26)),
-    (6, Level.normal, (67, 73)),  // This is the pause between the deal's songs.
-    (10, Level.hard, (100, 100)),
-    (11, Level.normal, (88, 86)),
-  )
+test "once the last deal has begun, a request for another level changes nothing" {
   var game = started(11, 1)
-  follow_hints(edit game, prompts)
-  var forced = Match { ..game, song: Session(game.song.duel, level, 11) }
-  follow_hints(edit forced, 13 - prompts)
-  expect (total(forced.songs(), :player), total(forced.songs(), :rival)) == totals
-
+  follow_hints(edit game, each(0..13))
   before = game
-  if totals.0 == totals.1 {
-    expect game.respond("level {level.name}") == "Echo now plays at {level.name}."
-  } else {
-    expect game.respond("level {level.name}") == stays_easy
-    expect game.respond("level") == "Echo plays at easy."
-    expect game.respond("level easy") == "Echo now plays at easy."
-  }
-
-  expect game.songs() == before.songs()
-}
-
-test "a refused move isn't a departure from the hints" {
-  var game = started(11, 1)
-  follow_hints(edit game, 1)
-  expect game.respond("B 3 1") == "That note isn't in your hand."
-  expect game.respond("level hard") == stays_easy
-}
-
-test "after one move that isn't the hint, the level can be changed at every prompt" (seed: i32) {
-  var game = started(seed, 2, each(Singer.all))
-  follow_hints(edit game, each(0, 3, 8))
-  hint = hint_in(edit game)
-  own = game.song.duel.moves().first_where(move => typed(move) != hint) else return
-  _ = game.respond(typed(own))
-  while not game.is_finished() {
-    for level in ["normal", "easy"] {
-      expect game.respond("level {level}") == "Echo now plays at {level}."
-    }
-
-    follow_hints(edit game, 1)
-  }
+  expect game.respond("level hard")
+    == "Echo stays at easy, since this is the last deal. Next time, use --level hard."
+  expect game.respond("level") == "Echo plays at easy."
+  expect game == before
+  expect game.respond("level easy") == "Echo now plays at easy."
 }
 
 test "following every hint draws the match, whatever levels are asked for on the way" (seed: i32) {
@@ -191,7 +150,7 @@ test "following every hint draws the match, whatever levels are asked for on the
     is_made = game.respond("level {level}") == "Echo now plays at {level}."
     expect is_made == (game.respond("level") == "Echo plays at {level}.")
 
-    // Between deals, and before a deal's first note, no change is refused.
+    // Between deals, and before a deal's first note, a change works at once.
     if game.earlier.size == 1 and game.is_between_songs() { expect is_made }
     if game.earlier.size % 2 == 0 and game.song.duel.pedal.now() == 0 { expect is_made }
     follow_hints(edit game, 1)

@@ -133,10 +133,10 @@ fn Session.run(edit self, command: Command) -> Text {
       forecast(@duel, note)
     }
     :hint => @hint()
-    :show_level => "Echo plays at {@level.name}."
+    :show_level => plays_at(@level)
     :set_level(level) => {
       @level = level
-      "Echo now plays at {level.name}."
+      now_plays_at(level)
     }
     :board => board(@duel)
     :score => fail Mistake.unknown  // Only a match has this command.
@@ -144,6 +144,10 @@ fn Session.run(edit self, command: Command) -> Text {
     :quit => @quit()
   }
 }
+
+pub fn plays_at(level: Level) -> Text { "Echo plays at {level.name}." }
+
+pub fn now_plays_at(level: Level) -> Text { "Echo now plays at {level.name}." }
 
 // The move for whoever's turn it is, which is Echo's own move or the player's hint.
 pub fn Session.best_move(self) -> Move? { rival.best_move(@duel, @level.depth, @seed) }

@@ -57,7 +57,8 @@ timeout 120 "$PROGRAM" --match 9 --seed 11 <answers |
 test "$(grep -c '^You recorded' game)" = 108
 test "$(grep -c -e '^Echo now plays at' -e '^Echo stays at' game)" = 107
 for level in easy normal hard; do grep -q "^Echo now plays at $level" game; done
-grep -q '^Echo stays at' game
+grep -q '^Echo stays at .* from song 17' game
+grep -q '^Echo stays at .* the last deal' game
 test "$(tail -n 1 game)" = "The match is a draw."
 
 echo "a 10 MB line and 100,000 mistakes don't cost the turn"
@@ -87,8 +88,13 @@ for options in "" "--match 9"; do
   echo "a 10 MB level line and 100,000 changes don't cost the turn: $options"
   timeout 30 "$PROGRAM" --seed 11 $options <levels >game
   test "$(grep -c '^Type level and' game)" = 1
-  test "$(grep -c '^Echo now plays at' game)" = 100000
-  grep -q '^Echo plays at hard' game
+  if [[ -z $options ]]; then
+    test "$(grep -c '^Echo now plays at' game)" = 100000
+    grep -q '^Echo plays at hard' game
+  else
+    test "$(grep -c '^Echo stays at normal .* easy from song 3' game)" = 50000
+    test "$(grep -c '^Echo stays at normal .* hard from song 3' game)" = 50001
+  fi
   test "$(grep -c ' recorded .* on step' game)" = 3
 done
 
