@@ -34,7 +34,8 @@ holds the third.
 
 `try E` shows what your E would win on each free step, and `hint` says what Echo would do in your
 place. `level easy`, `level normal` or `level hard` changes the level from then on, for Echo and for
-your hints, and `level` alone shows it. There are also `board`, `help` and `quit`.
+your hints, though in a match it may wait for the next deal. `level` alone shows it. There are also
+`board`, `help` and `quit`.
 
 ## Playing a match
 In one song, the deal and the seat count for a lot. `--match N` plays 1 to 9 deals, starting at the
@@ -45,10 +46,15 @@ hint only draws it, so to win you have to outplay Echo.
 The standings follow each song, and `score` shows them at any time. Between songs the game waits for
 Enter, so that you can read the sheet. `quit` leaves the match with no winner.
 
-`level` works during a song and between songs, and lasts through the later ones. There's one exception,
-which keeps the match fair. Until you play a move that isn't the hint, a change in the middle of a deal
-is refused if the hints would then no longer draw. That can happen even before your first move, if Echo
-leads. NOTES.md has an open question about this.
+The swap is only fair if both songs are sung against the same Echo. So a deal's level is fixed by its
+first note, whoever records it, or by your first hint in it, until its second song is over.
+- Between deals, a change of level works at once. So it does when you lead a deal's first song, and have
+  neither moved nor had a hint.
+- While the level is fixed, a change waits for the next deal, and the answer says from which song. A
+  later request replaces it, and asking for the level in force cancels it. `level` alone shows what's
+  waiting.
+- Once the last deal's level is fixed, it can't be changed, and nothing waits. In `--match 1` without
+  `--lead`, that's from the very start, so choose the level with `--level`.
 
 ## What's proved
 The rules below are proved of the game's state. Reading what you type, and turning that state into
@@ -89,20 +95,26 @@ Echo:
 
 The level:
 - A `level` line, even a wrong one, changes no note, hand, turn or points, and starts no song.
-- Only `level easy`, `level normal` or `level hard` changes the level, so it lasts from song to song.
-- A single game never refuses a change. A match refuses one just when you've played nothing but hints,
-  or nothing yet, and following the hints at the new level would end the deal with unequal totals.
-- The text that answers `level` alone names the level in force. Echo's moves and your hints are chosen
-  by the same search, at that level and with the song's seed.
+- Only `level easy`, `level normal` or `level hard` leads to a change of level, so it lasts from song to
+  song. In a single game, the change is made at once.
+- In a match, a deal's level is fixed from its first note or hint until its second song is over, and by
+  nothing else. Every move of Echo's and every hint in those two songs goes by that level.
+- At any other time, the level in force is the one that you last asked for, or else the one that the
+  match began with. So a change that waits is in force as soon as the deal is over, and the next deal
+  starts at it, unless you ask for another. A request is dropped only once the last deal's level is fixed.
+- With no change waiting, the text that answers `level` alone names the level in force. With one, that
+  answer and the request's are made from the level in force, the waiting one and the next deal's first
+  song. Their wording is only tested.
+- Echo's moves and your hints are chosen by the same search, at the level in force and with the song's
+  seed.
 
 A match:
 - It has two songs for each deal. The first is the single game's deal for its seed, and the seeds count
   up by one. Of matches of 1 to 9 deals, just those whose last seed would be too large are refused.
 - In a deal's two songs, each singer gets each hand once, in the same seat. Every song starts with empty
   loops, and is played at the level in force and with its deal's seed.
-- If each of your moves is the hint for that moment, the match is a draw. The program checks this rule
-  at every change of level, and refuses a change that would break it. A hint from before a change isn't
-  covered: if you play it afterwards, you may win or lose.
+- If each of your moves is one that `hint` named during that turn, or would have named just then, the
+  match is a draw, whatever else you type.
 - A finished song never changes, and a singer's total never falls, whatever you type.
 - A singer leads exactly when the sum of their points over the songs is higher than the other's.
 - In the pause between songs, a blank line begins the very next song, with just Echo's first note if
@@ -124,8 +136,7 @@ The whole program, with its reading and its text included:
 - That the seed settles Echo's remaining ties.
 - That a hint spells out its move as you'd type it, and that a hint and `try` show what the move really
   wins.
-- The answers to a change of level, to a refused one and to a wrong one. That no change is refused
-  between deals or before a deal's first note.
+- The answers to a change of level that works at once, to one that comes too late and to a wrong one.
 - Reading commands, quitting and the exit codes.
 - All that's printed, including the board, the verdict and the sheet music. That covers the sheet's two
   lines of totals, and that they match the announcements, the rows under the music and the verdict.
