@@ -17,8 +17,8 @@ is harder, since the last note is the newest.
 ## How to play
 Each singer has seven cards, face up, and plays six. Type `E 4 2` to record your E in the four-beat
 loop, on step 2. The pedal plays five beats after each turn. When all twelve steps are filled, the
-choir sings a finale of one whole 60-beat cycle, and the singer with more points wins. The sheet music
-shows the finale, with the points brought forward from play above it, and those won in it below.
+choir sings a finale of one whole 60-beat cycle, and the singer with more points wins. Equal points are
+a draw. The sheet music shows the finale, with the points brought forward from play above it, and those won in it below.
 
 Whenever the three notes on a beat make one of these chords, the owner of the newest note scores.
 
@@ -33,28 +33,35 @@ one that you time to sound before then scores twice. Beware of leaving two notes
 holds the third.
 
 `try E` shows what your E would win on each free step, and `hint` says what Echo would do in your
-place. `level easy`, `level normal` or `level hard` changes the level from then on, for Echo and for
-your hints, though in a match it may wait for the next deal. `level` alone shows it. There are also
-`board`, `help` and `quit`.
+place. Both are free, and you can ask as often as you like. `board` shows the loops again, `help`
+shows the rules, and `quit` leaves the game with no winner.
 
 ## Playing a match
-In one song, the deal and the seat count for a lot. `--match N` plays 1 to 9 deals, starting at the
-game's seed, and sings each twice. The second time, you get the cards and the seat that Echo had, and
-Echo gets yours. Total points decide the match, however many songs each singer won. Following every
-hint only draws it, so to win you have to outplay Echo.
+In one song, the deal and the seat count for a lot. `--match N` plays 1 to 9 deals, and sings each
+twice. The second time, you get the cards and the seat that Echo had, and Echo gets yours. Total
+points decide the match, however many songs each singer won, and equal totals are a draw. Following
+every hint only draws it, so to win you have to outplay Echo.
 
-The standings follow each song, and `score` shows them at any time. Between songs the game waits for
-Enter, so that you can read the sheet. `quit` leaves the match with no winner.
+The standings follow each song, and `score` shows them at any time, for free. Between songs the game
+waits for Enter, so that you can read the sheet.
 
-The swap is only fair if both songs are sung against the same Echo. So a deal's level is fixed by its
-first note, whoever records it, or by your first hint in it, until its second song is over.
-- Between deals, a change of level works at once. So it does when you lead a deal's first song, and have
+## Changing the level
+Type `level easy`, `level normal` or `level hard` to change the level from then on, for Echo and for
+your hints. The game answers `Echo now plays at hard.`, even if that was the level already. `level`
+alone answers `Echo plays at hard.` Anything else after `level` changes nothing, and you're told what
+to type.
+
+A match is only fair if both of a deal's songs are sung against the same Echo. So a deal's level is
+fixed from its first note, whoever records it, or your first hint in it, until its second song is
+over. Nothing else fixes it.
+- Between deals, a change works at once. It also does when you lead a deal's first song, and have
   neither moved nor had a hint.
-- While the level is fixed, a change waits for the next deal, and the answer says from which song. A
-  later request replaces it, and asking for the level in force cancels it. `level` alone shows what's
-  waiting.
-- Once the last deal's level is fixed, it can't be changed, and nothing waits. In `--match 1` without
-  `--lead`, that's from the very start, so choose the level with `--level`.
+- While the level is fixed, a change waits, and takes effect silently as soon as the deal is over. The
+  game answers `Echo stays at normal for this deal, and plays at hard from song 3.`, and `level` alone
+  repeats that. A later request replaces the change, and asking for the level in force cancels it.
+- Once the last deal's level is fixed, it can't be changed, and nothing waits. The game answers
+  `Echo stays at normal, since this is the last deal. Next time, use --level hard.` In `--match 1`
+  without `--lead`, that's so from the very start, so choose the level with `--level`.
 
 ## What's proved
 The rules below are proved of the game's state. Reading what you type, and turning that state into
