@@ -48,6 +48,22 @@ pub fn every_move_typed() -> List<Text> {
   Pedal().free_slots().flat_map(slot => Note.all.map(note => typed(Move { note, slot })))
 }
 
+// Types every move until the song ends, and returns the reply that ends it.
+pub fn sing_to_the_end(respond: fn(Str) -> Text) -> Text {
+  for line in every_move_typed() {
+    reply = respond(line)
+    if reply.contains("=== Finale") { return reply }
+  }
+
+  panic("the song didn't end")
+}
+
+// The move that a reply names, or none if it isn't a hint.
+pub fn hinted_move(reply: Str) -> Text? {
+  (move, _) = (try reply.strip_prefix("Echo would play ")).cut(',')
+  move
+}
+
 pub fn random_duel(seed: Int, turns: Turns) -> Duel {
   var rng = random.new(seed)
   var duel = Duel.deal(seed, if rng.chance(0.5) { :player } else { :rival })

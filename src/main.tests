@@ -1,5 +1,5 @@
 import server/scenarios { becomes_true, run_command, start_command }
-import ./games { every_move_typed }
+import ./games { every_move_typed, sing_to_the_end }
 
 fn with_game(scene: fn()) { scenarios.run(main, autostart: false, scene) }
 
@@ -32,12 +32,8 @@ test "Echo goes first unless the player leads" with scenarios {
 // The last reply of a whole game, which has its sheet music.
 fn ending_at(level: Level, seed: Int) -> Text {
   var session = Session(Duel.deal(seed, :rival), level, seed)
-  var reply = session.start()
-  for line in every_move_typed() {
-    if not session.is_finished() { reply = session.respond(line) }
-  }
-
-  reply
+  _ = session.start()
+  sing_to_the_end(line => session.respond(line))
 }
 
 test "the game is played at the chosen level, or else at normal" with scenarios {

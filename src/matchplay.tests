@@ -1,5 +1,5 @@
 import random
-import ./games { every_move_typed, typed }
+import ./games { every_move_typed, hinted_move, sing_to_the_end, typed }
 import ./schedule { Deals }
 
 fn started(seed: Int, deals: Deals, first: Singer = :rival, level: Level = :easy) -> Match {
@@ -8,14 +8,22 @@ fn started(seed: Int, deals: Deals, first: Singer = :rival, level: Level = :easy
   game
 }
 
-// Plays the rest of a song, and returns the last reply.
-fn finish_song(edit game: Match) -> Text {
-  var reply = ""
-  for line in every_move_typed() {
-    if not game.song.duel.is_over() { reply = game.respond(line) }
-  }
+// This does nothing if the song is already over.
+fn finish_song(edit game: Match) {
+  if not game.song.duel.is_over() { _ = sing_to_the_end(line => game.respond(line)) }
+}
 
-  reply
+// What a player who follows the hints types next: the hint in a song, and Enter after it.
+fn hinted_line(edit game: Match) -> Text {
+  if game.is_between_songs() { return "" }
+  hinted_move(game.respond("hint")) else panic("it's no hint")
+}
+
+fn follow_hints(edit game: Match, prompts: Int) {
+  for _ in 0..prompts {
+    line = hinted_line(edit game)
+    _ = game.respond(line)
+  }
 }
 
 test "each song is a heading and then a single game, with the deal's seed and the match's level" {
@@ -45,7 +53,7 @@ test "each song is a heading and then a single game, with the deal's seed and th
 
 test "score and help work in a song and after it, and cost nothing" {
   var game = started(11, 1)
-  if each(false, true) { _ = finish_song(edit game) }
+  if each(false, true) { finish_song(edit game) }
   before = game
   expect game.respond(each("score", " SCORE ")) == standings([game.song.duel])
   expect game.respond(each("help", "Help ", "?")).ends_with("""
@@ -58,7 +66,7 @@ test "score and help work in a song and after it, and cost nothing" {
 
 test "level works in a song and after it, and costs nothing" {
   var game = started(11, 2)
-  _ = finish_song(edit game)
+  finish_song(edit game)
   if each(false, true) { _ = game.respond("") }
   before = game
   expect game.respond(" Level") == "Echo plays at easy."
@@ -74,10 +82,10 @@ test "level works in a song and after it, and costs nothing" {
 test "a level that's asked for in a song or after it lasts through the later deals" {
   var game = started(11, 3)
   _ = game.respond("A 3 1")
-  if each(false, true) { _ = finish_song(edit game) }
+  if each(false, true) { finish_song(edit game) }
   _ = game.respond("level normal")
   for song in 1..6 {
-    _ = finish_song(edit game)
+    finish_song(edit game)
     level: Level = if song < 2 { :easy } else { :normal }
     var single = Session(game.schedule.opening(song), level, 11 + song / 2)
     expect game.respond("").ends_with(single.advance())
@@ -87,7 +95,7 @@ test "a level that's asked for in a song or after it lasts through the later dea
 
 test "quit works in a song and after it, and names no winner" {
   var game = started(11, 1)
-  if each(false, true) { _ = finish_song(edit game) }
+  if each(false, true) { finish_song(edit game) }
   expect game.respond(each("quit", " Q"))
     == "{standings([game.song.duel])}\n\nYou leave the match unfinished."
   expect game.is_finished()
@@ -95,7 +103,7 @@ test "quit works in a song and after it, and names no winner" {
 
 test "between songs, a blank line goes on, and any other line only gets a reminder" {
   var game = started(11, 2)
-  _ = finish_song(edit game)
+  finish_song(edit game)
   before = game
   for line in every_move_typed() + ["board", "hint", "try E", "try", "y", "score 1", "\u{a0}"] {
     expect game.respond(line) == "Press Enter for the next song, or type quit."
@@ -111,25 +119,12 @@ test "following every hint draws the match" (seed: i32) {
   var reply = ""
   while not game.is_finished() {
     if game.is_between_songs() { _ = game.respond("") }
-    (move, _) = game.respond("hint").trim_prefix("Echo would play ").cut(',')
+    move = hinted_line(edit game)
     reply = game.respond(move)
     expect reply.starts_with("You recorded")
   }
 
   expect reply.ends_with("\n\nThe match is a draw.")
-}
-
-fn hint_in(edit game: Match) -> Text {
-  (move, _) = game.respond("hint").trim_prefix("Echo would play ").cut(',')
-  move
-}
-
-// Answers this many prompts, with the hint in a song and with Enter after it.
-fn follow_hints(edit game: Match, prompts: Int) {
-  for _ in 0..prompts {
-    line = if game.is_between_songs() { "" } else { hint_in(edit game) }
-    _ = game.respond(line)
-  }
 }
 
 test "once the last deal has begun, a request for another level changes nothing" {
@@ -164,7 +159,7 @@ test "asking for hints at hard and playing them at easy doesn't win the match" {
   while not game.is_finished() {
     if game.is_between_songs() { _ = game.respond("") }
     _ = game.respond("level hard")
-    hint = hint_in(edit game)
+    hint = hinted_line(edit game)
     _ = game.respond("level easy")
     _ = game.respond(hint)
   }
@@ -174,7 +169,7 @@ test "asking for hints at hard and playing them at easy doesn't win the match" {
 
 test "playing a hint from before a request for a level doesn't lose the match" {
   var game = started(1, 1, :player, :normal)
-  expect hint_in(edit game) == "A 5 2"
+  expect hinted_line(edit game) == "A 5 2"
   _ = game.respond("level hard")
   _ = game.respond("A 5 2")
   follow_hints(edit game, 12)
@@ -194,12 +189,12 @@ test "any hint of the turn draws the match, whatever else is typed" (seed: i32) 
     var hints = List<Text>()
     for _ in 0..rng.below(20) {
       reply = game.respond(rng.choice(asides) else panic("there are asides"))
-      if reply.strip_prefix("Echo would play ") is some(rest) { hints.push(rest.cut(',').0) }
+      if hinted_move(reply) is some(move) { hints.push(move) }
     }
 
     // Asking a copy leaves this player without a hint, unless they asked for one above.
     var onlooker = copy game
-    line: Text = rng.choice(hints) else hint_in(edit onlooker)
+    line: Text = rng.choice(hints) else hinted_line(edit onlooker)
     _ = game.respond(if game.is_between_songs() { "" } else { line })
   }
 

@@ -1,4 +1,6 @@
-import ./games { before_crossroads, crossroads, every_move_typed, opening, placing, typed }
+import ./games {
+  before_crossroads, crossroads, hinted_move, opening, placing, sing_to_the_end, typed,
+}
 import ./pedal { Singer }
 
 test "a move is answered by Echo's, and then the board" {
@@ -98,13 +100,10 @@ test "the rules are shown at the start and on request, and so is the board" {
 
 test "the last note is followed by the finale, the sheet music and the verdict" (seed: Int) {
   var session = Session(Duel.deal(seed, each(Singer.all)), :easy, seed)
-  var reply = session.start()
-  for line in every_move_typed() {
-    if not session.is_finished() { reply = session.respond(line) }
-  }
-
+  _ = session.start()
+  reply = sing_to_the_end(line => session.respond(line))
   duel = session.duel
-  expect duel.is_over()
+  expect duel.is_over() and session.is_finished()
   verdict = playback.verdict(duel.secured(:player), duel.secured(:rival))
   expect reply.ends_with("{playback.finale(duel.pedal)}\n\n{sheet(duel.pedal)}\n\n{verdict}")
 }
@@ -122,9 +121,11 @@ test "the sheet's totals are the points announced and those under the music, and
 ) {
   var session = Session(Duel.deal(seed, each(Singer.all)), :easy, seed)
   var printed = session.start()
-  for line in every_move_typed() {
-    if not session.is_finished() { printed.add("\n{session.respond(line)}") }
-  }
+  _ = sing_to_the_end(line => {
+    reply = session.respond(line)
+    printed.add("\n{reply}")
+    reply
+  })
 
   (play, some(finale)) = printed.cut_text("=== Finale") else panic("there's no finale")
   (_, some(score)) = finale.cut_text("=== The finished choir") else panic("there's no sheet")
@@ -143,9 +144,9 @@ test "playing a hint wins the points that it names" (seed: Int) {
   while not session.is_finished() {
     had = session.duel.secured(:player)
     hint = session.respond("hint")
-    (line, some(promise)) =
-      hint.trim_prefix("Echo would play ").cut_text(", for ") else panic("it's no hint")
-    expect session.respond(line).starts_with("You recorded")
-    expect promise == "{(session.duel.secured(:player) - had).with_noun("point", "points")}."
+    move = hinted_move(hint) else panic("it's no hint")
+    expect session.respond(move).starts_with("You recorded")
+    won = session.duel.secured(:player) - had
+    expect hint == "Echo would play {move}, for {won.with_noun("point", "points")}."
   }
 }
