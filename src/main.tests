@@ -3,6 +3,24 @@ import ./games { every_move_typed, sing_to_the_end }
 
 fn with_game(scene: fn()) { scenarios.run(main, autostart: false, scene) }
 
+// Runs the program to a clean exit, and returns what it printed. The typed lines are separated by
+// ", ", so "A 4 3, , hint" is a move, an empty line and `hint`.
+fn transcript(options: Str, typed: Str) -> Text {
+  game = run_command(options, typed.replace(", ", "\n") + "\n")
+  expect game.exit_code == 0
+  game.stdout
+}
+
+// The title, the verdicts, the prompts between songs and any other line that `is_wanted`.
+fn outline(printed: Str, is_wanted: fn(Str) -> Bool) -> Text {
+  printed.lines()
+    .filter(line => {
+      is_verdict = line.starts_with("You ") and line.contains(", Echo ")
+      line.starts_with("DUEL") or is_verdict or line.starts_with("Next") or is_wanted(line)
+    })
+    .join("\n")
+}
+
 test "the printed seed repeats the game" with scenarios {
   with_game(() => {
     first = run_command("")
@@ -53,10 +71,9 @@ test "the game is played at the chosen level, or else at normal" with scenarios 
 }
 
 // Plays a whole game, and checks the lines around its music.
-fn expect_totals(options: Str, moves: [Str], before: Str, during: Str, verdict: Str) {
-  game = run_command(options, moves.join("\n") + "\n")
-  expect game.exit_code == 0
-  (_, some(rest)) = game.stdout.cut_text("both of you in unison.\n") else panic("there's no legend")
+fn expect_totals(options: Str, typed: Str, before: Str, during: Str, verdict: Str) {
+  printed = transcript(options, typed)
+  (_, some(rest)) = printed.cut_text("both of you in unison.\n") else panic("there's no legend")
   expect rest.starts_with("Brought forward from beats 1 to 60: {before}.\n\nbeat    61 ")
   expect rest.ends_with("\n\nWon in the finale, beats 61 to 120: {during}.\n\n{verdict}\n")
   expect rest.lines().last_items(5)[0].starts_with("Echo")  // This is the music's last row.
@@ -66,14 +83,14 @@ test "the sheet accounts for a win that the finale alone would reverse" with sce
   with_game(() => {
     expect_totals(
       "--seed 11",
-      ["G 5 5", "F 3 2", "E 4 2", "F 3 1", "D 4 4", "A 4 3"],
+      "G 5 5, F 3 2, E 4 2, F 3 1, D 4 4, A 4 3",
       before: "You 6, Echo 9",
       during: "You 13, Echo 12",
       verdict: "You 19, Echo 21. Echo wins.",
     )
     expect_totals(
       "--seed 10 --level hard --lead",
-      ["C 5 2", "G 5 5", "D 4 3", "E 3 1", "F 4 2", "A 4 1"],
+      "C 5 2, G 5 5, D 4 3, E 3 1, F 4 2, A 4 1",
       before: "You 7, Echo 4",
       during: "You 10, Echo 11",
       verdict: "You 17, Echo 15. You win!",
@@ -86,7 +103,7 @@ test "beat 60 is brought forward, and beats 61 and 120 are the finale's" with sc
   with_game(() => {
     expect_totals(
       "--seed 87 --level easy",
-      ["F 4 2", "D 3 1", "G 5 2", "E 3 2", "C 4 3", "F 5 1"],
+      "F 4 2, D 3 1, G 5 2, E 3 2, C 4 3, F 5 1",
       before: "You 10, Echo 11",
       during: "You 23, Echo 22",
       verdict: "You 33, Echo 33. It's a draw.",
@@ -98,14 +115,14 @@ test "the sheet's totals are shown even when they're 0" with scenarios {
   with_game(() => {
     expect_totals(
       "--seed 45 --level normal --lead",
-      ["F 4 3", "A 4 2", "G 5 4", "G 3 3", "C 3 1", "E 5 1"],
+      "F 4 3, A 4 2, G 5 4, G 3 3, C 3 1, E 5 1",
       before: "You 0, Echo 0",
       during: "You 4, Echo 0",
       verdict: "You 4, Echo 0. You win!",
     )
     expect_totals(
       "--seed 96 --level normal --lead",
-      ["E 4 1", "G 4 2", "G 4 3", "B 4 4", "A 5 4", "A 3 2"],
+      "E 4 1, G 4 2, G 4 3, B 4 4, A 5 4, A 3 2",
       before: "You 0, Echo 3",
       during: "You 0, Echo 5",
       verdict: "You 0, Echo 8. Echo wins.",
@@ -115,12 +132,11 @@ test "the sheet's totals are shown even when they're 0" with scenarios {
 
 test "a song that's left on its last turn has neither total" with scenarios {
   with_game(() => {
-    game = run_command("--seed 11", "G 5 5\nF 3 2\nE 4 2\nF 3 1\nD 4 4\nquit\n")
-    expect game.exit_code == 0
-    expect game.stdout.contains("=== Turn 12 of 12 ===")
-    expect game.stdout.ends_with("step)?\nYou leave the song unfinished.\n")
-    expect not game.stdout.contains("Brought forward")
-    expect not game.stdout.contains("Won in the finale")
+    printed = transcript("--seed 11", "G 5 5, F 3 2, E 4 2, F 3 1, D 4 4, quit")
+    expect printed.contains("=== Turn 12 of 12 ===")
+    expect printed.ends_with("step)?\nYou leave the song unfinished.\n")
+    expect not printed.contains("Brought forward")
+    expect not printed.contains("Won in the finale")
   })
 }
 
@@ -152,50 +168,46 @@ test "quitting shows no winner and no sheet music, and later lines aren't played
   })
 }
 
-// Plays a match, and returns its title, headings, verdicts, standings and last line.
-fn outline(options: Str, songs: [Str]) -> Text {
-  game = run_command(options, songs.join("\n\n").replace(", ", "\n") + "\n")
-  expect game.exit_code == 0
-  expect game.stdout.count("You and Echo take turns") == 1
-  game.stdout.lines()
-    .filter(line => {
-      ["DUEL", "=== Song", "Song", "Total", "Next"].any(start => line.starts_with(start))
-        or (line.starts_with("You ") and line.contains(", Echo "))
-        or (line.contains("he match") and not line.starts_with("  score"))
-    })
-    .join("\n")
+// Plays a match, and returns its outline with the headings, the standings and the last line.
+fn standings_outline(options: Str, typed: Str) -> Text {
+  printed = transcript(options, typed)
+  expect printed.count("You and Echo take turns") == 1
+  outline(printed, line => {
+    ["=== Song", "Song", "Total"].any(start => line.starts_with(start))
+      or (line.contains("he match") and not line.starts_with("  score"))
+  })
 }
 
 const first_song = "G 5 5, F 3 2, E 4 2, F 3 1, D 4 4, A 4 3"
 
 test "a match of one deal has two songs" with scenarios {
   with_game(() => {
-    expect outline("--match 1 --seed 11", [first_song, "F 5 1, E 3 3, G 5 3, C 4 1, G 5 2, C 4 2"])
-      == """
-        DUEL ON A LOOP PEDAL (seed 11, normal, match of 2 songs)
-        === Song 1 of 2: seed 11 ===
-        You 19, Echo 21. Echo wins.
-        === The match ===
-        Song 1: You 19, Echo 21.
-        Total: You 19, Echo 21.
-        Next song (Enter, or quit)?
-        === Song 2 of 2: seed 11, hands swapped ===
-        You 27, Echo 8. You win!
-        === The match ===
-        Song 1: You 19, Echo 21.
-        Song 2: You 27, Echo 8.
-        Total: You 46, Echo 29.
-        You win the match!
-        """
+    typed = "{first_song}, , F 5 1, E 3 3, G 5 3, C 4 1, G 5 2, C 4 2"
+    expect standings_outline("--match 1 --seed 11", typed) == """
+      DUEL ON A LOOP PEDAL (seed 11, normal, match of 2 songs)
+      === Song 1 of 2: seed 11 ===
+      You 19, Echo 21. Echo wins.
+      === The match ===
+      Song 1: You 19, Echo 21.
+      Total: You 19, Echo 21.
+      Next song (Enter, or quit)?
+      === Song 2 of 2: seed 11, hands swapped ===
+      You 27, Echo 8. You win!
+      === The match ===
+      Song 1: You 19, Echo 21.
+      Song 2: You 27, Echo 8.
+      Total: You 46, Echo 29.
+      You win the match!
+      """
   })
 }
 
 test "a match has the chosen level and lead, and can be drawn" with scenarios {
   with_game(() => {
-    printed = outline("--match 1 --seed 10 --level hard --lead", [
-      "C 5 2, G 5 5, D 4 3, E 3 1, F 4 2, A 4 1",
-      "D 5 4, B 3 2, G 4 4, B 3 3, F 5 1, A 5 3",
-    ])
+    printed = standings_outline(
+      "--match 1 --seed 10 --level hard --lead",
+      "C 5 2, G 5 5, D 4 3, E 3 1, F 4 2, A 4 1, , " + "D 5 4, B 3 2, G 4 4, B 3 3, F 5 1, A 5 3",
+    )
     expect printed.starts_with("DUEL ON A LOOP PEDAL (seed 10, hard, match of 2 songs)\n")
     expect printed.ends_with("""
       Song 1: You 17, Echo 15.
@@ -208,12 +220,13 @@ test "a match has the chosen level and lead, and can be drawn" with scenarios {
 
 test "Echo can win the match with one song out of four" with scenarios {
   with_game(() => {
-    printed = outline("--match 2 --seed 196 --level easy", [
-      "D 3 2, G 4 3, B 5 2, E 3 1, C 5 1, F 5 5",
-      "D 5 5, A 4 2, F 3 2, G 4 3, B 4 4, G 5 2",
-      "D 5 3, B 5 4, A 3 2, C 4 2, E 5 1, E 3 1",
-      "G 4 3, C 5 1, G 4 1, C 5 3, B 5 4, F 5 5",
-    ])
+    printed = standings_outline(
+      "--match 2 --seed 196 --level easy",
+      "D 3 2, G 4 3, B 5 2, E 3 1, C 5 1, F 5 5, , "
+        + "D 5 5, A 4 2, F 3 2, G 4 3, B 4 4, G 5 2, , "
+        + "D 5 3, B 5 4, A 3 2, C 4 2, E 5 1, E 3 1, , "
+        + "G 4 3, C 5 1, G 4 1, C 5 3, B 5 4, F 5 5",
+    )
     expect printed.contains("=== Song 3 of 4: seed 197 ===")
     expect printed.ends_with("""
       === Song 4 of 4: seed 197, hands swapped ===
@@ -232,18 +245,17 @@ test "Echo can win the match with one song out of four" with scenarios {
 test "the prompt between songs returns until the player goes on" with scenarios {
   with_game(() => {
     typed = "G 5 5, F 3 2, E 4 2, score, F 3 1, D 4 4, A 4 3, F 5 1, hint, board, help, SCORE,   , "
-      + "F 5 1, E 3 3, G 5 3, C 4 1, G 5 2, score, quit, "
-    game = run_command("--match 3 --seed 11", typed.replace(", ", "\n"))
-    expect game.exit_code == 0
-    expect game.stdout.contains(
+      + "F 5 1, E 3 3, G 5 3, C 4 1, G 5 2, score, quit"
+    printed = transcript("--match 3 --seed 11", typed)
+    expect printed.contains(
       "step)?\n=== The match ===\nSong 1, so far: You 3, Echo 0.\nTotal: You 3, Echo 0.\n\nYour move"
     )
 
     first = "=== The match ===\nSong 1: You 19, Echo 21.\nTotal: You 19, Echo 21."
     reminder = "Press Enter for the next song, or type quit."
-    [before, a, b, c, help, score, after] = game.stdout.split_text(
-      "\n\nNext song (Enter, or quit)?\n"
-    ).list() else panic("there aren't six prompts")
+    [before, a, b, c, help, score, after] = printed.split_text("\n\nNext song (Enter, or quit)?\n")
+        .list()
+      else panic("there aren't six prompts")
     expect before.ends_with("Echo wins.\n\n{first}")
     expect a == reminder and b == reminder and c == reminder and score == first
     expect before.contains("6 songs)\n\n{help}\n\n=== Song 1 of 6: seed 11 ===\n\nEcho recorded")
@@ -262,7 +274,7 @@ test "the prompt between songs returns until the player goes on" with scenarios 
 
 test "the end of the input leaves the longest match" with scenarios {
   with_game(() => {
-    expect outline("--match 9 --seed 11", [first_song]) == """
+    expect standings_outline("--match 9 --seed 11", first_song) == """
       DUEL ON A LOOP PEDAL (seed 11, normal, match of 18 songs)
       === Song 1 of 18: seed 11 ===
       You 19, Echo 21. Echo wins.
@@ -292,10 +304,9 @@ test "--match is listed, and takes 1 to 9 deals whose seeds fit" with scenarios 
 
 test "without --match, score isn't a command" with scenarios {
   with_game(() => {
-    game = run_command("--seed 11", "score\nquit\n")
-    expect game.exit_code == 0
-    expect not game.stdout.contains("match")
-    expect game.stdout.ends_with("""
+    printed = transcript("--seed 11", "score, quit")
+    expect not printed.contains("match")
+    expect printed.ends_with("""
       Type a note, a loop and a step, as in E 4 2, or type help.
 
       Your move (note, loop, step)?
@@ -305,22 +316,17 @@ test "without --match, score isn't a command" with scenarios {
   })
 }
 
-// Plays a game, and returns its title, its answers to `level` and `hint`, and its verdicts.
-fn levels_and_verdicts(options: Str, typed: Str) -> Text {
-  game = run_command(options, typed.replace(", ", "\n") + "\n")
-  expect game.exit_code == 0
-  game.stdout.lines()
-    .filter(line => {
-      ["DUEL", "Type", "Press", "Next", "You leave"].any(start => line.starts_with(start))
-        or (line.starts_with("Echo ") and (line.contains(" at ") or line.contains(" would ")))
-        or (line.starts_with("You ") and line.contains(", Echo "))
-    })
-    .join("\n")
+// Plays a game, and returns its outline with the answers to `level`, `hint`, a mistake and `quit`.
+fn levels_outline(options: Str, typed: Str) -> Text {
+  outline(transcript(options, typed), line => {
+    ["Type", "Press", "You leave"].any(start => line.starts_with(start))
+      or (line.starts_with("Echo ") and (line.contains(" at ") or line.contains(" would ")))
+  })
 }
 
 test "the level can be changed during a single game, for Echo and for hints" with scenarios {
   with_game(() => {
-    expect levels_and_verdicts(
+    expect levels_outline(
       "--seed 31",
       "level, B 3 1, C 3 2, level hard, level, D 3 3, E 4 3, D 5 4, D 5 5",
     ) == """
@@ -330,7 +336,7 @@ test "the level can be changed during a single game, for Echo and for hints" wit
       Echo plays at hard.
       You 19, Echo 27. Echo wins.
       """
-    expect levels_and_verdicts(
+    expect levels_outline(
       "--seed 1 --level hard --lead",
       "hint,   LEVEL   Easy , hint, A 5 2, A 3 1, C 4 2, D 4 3, D 4 4, B 3 3",
     ) == """
@@ -340,7 +346,7 @@ test "the level can be changed during a single game, for Echo and for hints" wit
       Echo would play A 5 2, for 0 points.
       You 25, Echo 23. You win!
       """
-    expect levels_and_verdicts(
+    expect levels_outline(
       "--seed 20 --level easy --lead",
       "level hard, level normal, level, A 3 1, B 3 2, C 5 1, D 5 3, D 5 2, G 4 4",
     ) == """
@@ -355,7 +361,7 @@ test "the level can be changed during a single game, for Echo and for hints" wit
 
 test "a wrong level is explained, and changes nothing" with scenarios {
   with_game(() => {
-    expect levels_and_verdicts(
+    expect levels_outline(
       "--seed 11",
       "G 5 5, level medium, level 2, level 4 2, level hard now, level, level normal, help, F 3 2, quit",
     ) == """
@@ -374,7 +380,7 @@ test "a wrong level is explained, and changes nothing" with scenarios {
 test "between songs, level takes the reminder's place, and the game goes on waiting"
     with scenarios {
   with_game(() => {
-    expect levels_and_verdicts(
+    expect levels_outline(
       "--match 2 --seed 196 --level easy",
       "B 3 1, D 5 1, G 4 1, E 5 4, C 3 2, F 5 3, , A 3 1, B 3 3, F 4 1, D 5 5, G 4 2, E 5 1, "
         + "level, level loud, level hard, score, , level, "
@@ -397,7 +403,7 @@ test "between songs, level takes the reminder's place, and the game goes on wait
       Next song (Enter, or quit)?
       You 22, Echo 42. Echo wins.
       """
-    expect levels_and_verdicts(
+    expect levels_outline(
       "--match 2 --seed 11",
       "level, A 3 1, level x, A 3 2, E 4 1, F 4 3, D 5 5, G 5 1, level, help, quit",
     ) == """
@@ -419,7 +425,7 @@ test "a hint fixes the last deal's level, so playing it draws" with scenarios {
     songs = ["G 4 4, A 5 4, A 3 2, D 5 1, D 5 5, B 5 2", "G 4 1, A 5 3, D 4 2, B 3 3, F 3 1, E 4 3"]
     asking = "level hard, hint, level easy, "
     typed = songs.map(song => asking + song.replace(", ", ", {asking}")).join(", , ")
-    printed = levels_and_verdicts("--match 1 --seed 1 --lead", typed)
+    printed = levels_outline("--match 1 --seed 1 --lead", typed)
     for move in songs.join(", ").split_text(", ") {
       expect printed.contains("Echo now plays at hard.\nEcho would play {move},")
     }
@@ -429,7 +435,7 @@ test "a hint fixes the last deal's level, so playing it draws" with scenarios {
     expect printed.contains("You 13, Echo 15. Echo wins.")
     expect printed.ends_with("You 15, Echo 13. You win!")
 
-    expect levels_and_verdicts(
+    expect levels_outline(
       "--match 1 --seed 1 --lead",
       "hint, level hard, level, A 5 2, G 5 3, A 3 2, D 3 1, D 3 3, B 4 2, , "
         + "G 4 1, A 5 4, B 5 1, F 4 4, D 5 5, E 4 3",
@@ -447,7 +453,7 @@ test "a hint fixes the last deal's level, so playing it draws" with scenarios {
 
 test "after Echo's first note, a change of level waits for the next deal" with scenarios {
   with_game(() => {
-    expect levels_and_verdicts(
+    expect levels_outline(
       "--match 2 --seed 1",
       "level hard, level, hint, D 4 3, A 4 1, A 4 2, C 5 3, D 3 3, G 5 5, level, , "
         + "E 3 1, E 5 4, D 4 4, A 3 2, F 5 1, B 5 2, level, , "
@@ -475,7 +481,7 @@ test "after Echo's first note, a change of level waits for the next deal" with s
 test "between a deal's songs, a later request replaces the waiting one, and a wrong one doesn't"
     with scenarios {
   with_game(() => {
-    expect levels_and_verdicts(
+    expect levels_outline(
       "--match 2 --seed 1",
       "D 4 3, A 4 1, A 4 2, C 5 3, D 3 3, G 5 5, level hard,   LEVEL   Easy , level loud, level, "
         + "score, , E 3 1, E 5 4, D 4 4, A 3 2, F 5 1, B 5 2, , level, hint, C 5 3, quit",
@@ -504,13 +510,13 @@ test "between a deal's songs, a later request replaces the waiting one, and a wr
 test "a change waits whether or not the player's move was the hint, and can be canceled"
     with scenarios {
   with_game(() => {
-    expect levels_and_verdicts("--match 2 --seed 11", "G 5 5, level hard, hint, F 3 2, quit") == """
+    expect levels_outline("--match 2 --seed 11", "G 5 5, level hard, hint, F 3 2, quit") == """
       DUEL ON A LOOP PEDAL (seed 11, normal, match of 4 songs)
       Echo stays at normal for this deal, and plays at hard from song 3.
       Echo would play F 3 2, for 0 points.
       You leave the match unfinished.
       """
-    expect levels_and_verdicts(
+    expect levels_outline(
       "--match 3 --seed 11",
       "G 5 4, level hard, F 3 1, level normal, level, D 3 3, A 4 3, E 4 2, A 5 1, , "
         + "G 5 2, E 4 1, C 3 3, G 5 4, D 5 3, F 5 1, level, , F 4 3, level easy, quit",
@@ -534,7 +540,7 @@ test "a change waits whether or not the player's move was the hint, and can be c
 test "a player who leads fixes a deal's level by a note or a hint, and by nothing else"
     with scenarios {
   with_game(() => {
-    expect levels_and_verdicts(
+    expect levels_outline(
       "--match 2 --seed 1 --lead",
       "try A, board, F 3 1, level easy, A 5 2, level hard, G 5 3, C 3 2, A 5 4, B 3 1, D 3 3, , "
         + "G 4 1, F 4 4, E 4 2, E 4 3, A 5 1, B 5 5, level, hint, level normal, , "
@@ -565,7 +571,7 @@ test "a player who leads fixes a deal's level by a note or a hint, and by nothin
 test "the rules and help list level under hint, and its answer is one line" with scenarios {
   with_game(() => {
     for options in ["--seed 11", "--seed 11 --match 1"] {
-      printed = run_command(options, "help\nlevel\n").stdout
+      printed = transcript(options, "help, level")
       listed = "in your place\n  level hard  change the level to easy, normal or hard\n  board "
       expect printed.split_text(listed).size == 3
       expect printed.contains("step)?\nEcho plays at normal.\n\nYour move")
