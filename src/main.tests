@@ -60,6 +60,15 @@ test "a wrong option exits with 2" with scenarios {
   })
 }
 
+test "a wrong option is named, and no game starts" with scenarios {
+  with_game(() => {
+    for (option, value) in [("--level", "medium"), ("--match", "0")] {
+      game = run_command("{option} {value} --seed 7")
+      expect game.exit_code == 2 and game.stdout == "" and game.stderr.contains(option)
+    }
+  })
+}
+
 test "--match is listed, and takes 1 to 9 deals whose seeds fit" with scenarios {
   with_game(() => {
     expect run_command("--help").stdout.contains("--match N")

@@ -138,6 +138,21 @@ test "a hint fixes the last deal's level, so playing it draws" with scenarios {
   })
 }
 
+test "Echo's first note fixes the only deal's level before the first prompt" with scenarios {
+  with_game(() => {
+    expect levels_outline(
+      "--match 1 --seed 9223372036854775807",
+      "level hard, level, level normal, A 3 1, B 3 2, D 5 3, D 5 4",
+    ) == """
+      DUEL ON A LOOP PEDAL (seed 9223372036854775807, normal, match of 2 songs)
+      Echo stays at normal, since this is the last deal. Next time, use --level hard.
+      Echo plays at normal.
+      Echo now plays at normal.
+      You leave the match unfinished.
+      """
+  })
+}
+
 test "after Echo's first note, a change of level waits for the next deal" with scenarios {
   with_game(() => {
     expect levels_outline(

@@ -1,7 +1,8 @@
 // A match, as the player sees it.
 import server/scenarios { run_command }
+import ../games { hinted_move }
 import ../main { with_game }
-import ./transcripts { outline, transcript }
+import ./transcripts { outline, replies, transcript }
 
 // Plays a match, and returns its outline with the headings, the standings and the last line.
 fn standings_outline(options: Str, typed: Str) -> Text {
@@ -74,6 +75,53 @@ test "Echo can win the match with one song out of four" with scenarios {
       Total: You 158, Echo 168.
       Echo wins the match.
       """)
+  })
+}
+
+test "hints draw a match whose seeds pass 0, and lines after its end get no reply" with scenarios {
+  songs = [
+    "B 5 5, A 5 2, C 4 1, A 5 4, E 3 2, G 5 3",
+    "F 3 3, C 4 2, E 3 1, C 4 3, D 4 4, E 5 1",
+    "G 5 4, B 3 3, D 4 3, D 4 2, F 5 5, C 4 1",
+    "D 4 4, B 3 2, F 5 1, F 5 2, A 3 1, A 5 3",
+  ]
+  typed = songs.map(song => "hint, " + song.replace(", ", ", hint, ")).join(", , ")
+  with_game(() => {
+    printed = transcript("--match 2 --seed -1 --level easy --lead", "{typed}, , score, help")
+    expect replies(printed).filter_map(reply => hinted_move(reply)).join(", ") == songs.join(", ")
+    expect printed.contains("=== Song 3 of 4: seed 0 ===")
+    expect printed.ends_with("\n\nThe match is a draw.\n")
+  })
+}
+
+test "a song explains each mistake, and a pause only a wrong level" with scenarios {
+  mistakes = "try, try G, H 4 2, E 6 2, E 3 4, E 4 4, score 1, levels, level 4 2"
+  song = "B 3 1, C 3 2, D 4 3, D 4 2, F 5 4, F 5 5"
+  level_what = "Type level and easy, normal or hard, as in level hard."
+  with_game(() => {
+    printed = transcript("--match 2 --seed 7", "{mistakes}, , {song}, {mistakes}, ?,  \t\r, , Q")
+    (in_song, some(rest)) =
+      printed.cut_text("Total: You 30, Echo 28.") else panic("the first song didn't end so")
+    expect replies(in_song).first_items(9).join("\n") == """
+      Type try and one note, as in try E.
+      That note isn't in your hand.
+      The notes are C, D, E, F, G, A and B.
+      The loops are 3, 4 and 5.
+      A loop's steps go from 1 up to its length.
+      That step already has a note, and notes are never erased.
+      Type a note, a loop and a step, as in E 4 2, or type help.
+      Type a note, a loop and a step, as in E 4 2, or type help.
+      {level_what}
+      """
+    expect replies(in_song)[9].starts_with("=== Turn 2 of 12 ===")
+
+    later = replies(rest)
+    expect later[..8].all(reply => reply == "Press Enter for the next song, or type quit.")
+    [wrong_level, help, next_song, board, farewell] = later[8..] else panic("a reply is missing")
+    expect wrong_level == level_what
+    expect in_song.contains("4 songs)\n\n{help}\n\n=== Song 1")
+    expect next_song == "=== Song 2 of 4: seed 7, hands swapped ===\n\n{board}"
+    expect farewell.ends_with("\n\nYou leave the match unfinished.")
   })
 }
 

@@ -2,7 +2,55 @@
 import server/scenarios { run_command }
 import ../games { every_move_typed }
 import ../main { with_game }
-import ./transcripts { transcript }
+import ./transcripts { replies, transcript }
+
+test "a wrong line is told its first fault, and the turn goes on" with scenarios {
+  not_in_hand = "That note isn't in your hand."
+  taken = "That step already has a note, and notes are never erased."
+  no_such_note = "The notes are C, D, E, F, G, A and B."
+  no_such_step = "A loop's steps go from 1 up to its length."
+  unknown = "Type a note, a loop and a step, as in E 4 2, or type help."
+  try_what = "Type try and one note, as in try E."
+  exchanges = [
+    ("E 4 4", taken),
+    ("G 3 1", not_in_hand),
+    ("G 4 4", not_in_hand),
+    ("H 6 9", no_such_note),
+    ("G 6 9", "The loops are 3, 4 and 5."),
+    ("G 3 4", no_such_step),
+    ("E 3 0", no_such_step),
+    ("E 4", unknown),
+    ("E 4 1 1", unknown),
+    ("q 4 2", no_such_note),
+    ("try", try_what),
+    ("try E F", try_what),
+    ("try H", no_such_note),
+    ("try G", not_in_hand),
+    ("E 4 1", "You recorded [E] on step 1 of the 4-loop."),
+    ("D 4 1", taken),
+    ("E 3 1", not_in_hand),
+    ("q", "You leave the song unfinished."),
+  ]
+  with_game(() => {
+    printed = transcript("--seed 7", exchanges.map(((line, _)) => line).join(", "))
+    expect replies(printed).map(reply => copy reply.lines()[0])
+      == exchanges.map(((_, first_line)) => copy first_line)
+  })
+}
+
+test "a line may have tabs, end in CR LF or have no ending" with scenarios {
+  with_game(() => {
+    game = run_command("--seed -5 --level easy --lead", "\r\n?\r\n  a\t 3\t 1 \r\n \t\r\nc 5 2")
+    expect game.exit_code == 0
+    [board, help, move, next_board, last_move, farewell] =
+      replies(game.stdout) else panic("there aren't six replies")
+    expect game.stdout.starts_with("DUEL ON A LOOP PEDAL (seed -5, easy)\n\n{help}\n\n{board}\n\n")
+    expect move.starts_with("You recorded [A] on step 1 of the 3-loop.")
+    expect next_board.starts_with("=== Turn 3 of 12 ===") and move.ends_with(next_board)
+    expect last_move.starts_with("You recorded [C] on step 2 of the 5-loop.")
+    expect farewell == "You leave the song unfinished."
+  })
+}
 
 test "without --match, score isn't a command" with scenarios {
   with_game(() => {

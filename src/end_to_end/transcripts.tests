@@ -18,3 +18,10 @@ pub fn outline(printed: Str, is_wanted: fn(Str) -> Bool) -> Text {
     })
     .join("\n")
 }
+
+// What follows each prompt, which is the reply to one line, or to the end of the input.
+pub fn replies(printed: Str) -> List<Text> {
+  prompt = "\n\nYour move (note, loop, step)?\n"
+  uniform = printed.trim_suffix("\n").replace("\n\nNext song (Enter, or quit)?\n", prompt)
+  uniform.split_text(prompt)[1..].map(reply => copy reply)
+}
