@@ -5,6 +5,7 @@ import ./pedal { Slot, Track }
 import ./rival { Level }
 
 pub type Command =
+  | blank
   | record(Move)
   | forecast(Note)
   | hint
@@ -25,12 +26,13 @@ pub table Mistake | message: Str {
 }
 
 pub fn parse(line: Str) -> Command {
-  claim if line.trim().is_empty() { succeeds and result == :board }
+  claim line.trim().is_empty() == (succeeds and result == :blank)
 
   lowered = line.lower_ascii()
   words = lowered.words().list()
   match words {
-    [] | ["board"] => :board
+    [] => :blank
+    ["board"] => :board
     ["try", letter] => :forecast(parse_note(letter))
     ["try", ..] => fail Mistake.try_what
     ["hint"] => :hint

@@ -1,7 +1,9 @@
 import ./games { every_move_typed, placing, typed }
 
 expect parse("  g\t5   5 ") == :record(placing(:g, :five, 4))
-expect parse(each("", " ", "board")) == :board
+expect parse(each("", " ", " \t\r\u{c}")) == :blank
+expect parse(each("\u{b}", "\u{a0}")) fails :unknown
+expect parse("board") == :board
 expect parse(each("QUIT", "q")) == :quit
 expect parse(each("help", "?")) == :help
 expect parse(" Hint") == :hint

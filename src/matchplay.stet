@@ -217,19 +217,23 @@ pub fn Match.respond(edit self, line: Str) -> Text {
     == (@songs().count(duel => duel.is_over()) == @schedule.song_count()
       or (not line.trim().is_empty() and commands.parse(line) returns :quit))
 
-  if @is_between_songs() and line.trim().is_empty() { return @next_song() }
-  command: Command? = commands.parse(line) catch mistake {
-    if mistake == :level_what { return mistake.message }
-    none
+  command = commands.parse(line) catch mistake {
+    // A pause takes no move or `try`, so the only mistake worth explaining there is in `level`.
+    return if @is_between_songs() and mistake != :level_what { reminder } else { mistake.message }
   }
 
   match command {
-    some(:score) => standings(@songs())
-    some(:show_level) => @show_level()
-    some(:set_level(level)) => @request_level(level)
-    some(:help) => rules
-    some(:quit) => @quit()
-    else => if @is_between_songs() { reminder } else { @respond_in_song(line, command) }
+    // The match answers these, at any prompt.
+    :score => standings(@songs())
+    :show_level => @show_level()
+    :set_level(level) => @request_level(level)
+    :help => rules
+    :quit => @quit()
+    // A pause answers the others, and waits for a blank line.
+    :blank if @is_between_songs() => @next_song()
+    _ if @is_between_songs() => reminder
+    // During a song, they go to the song.
+    :blank | :record(_) | :forecast(_) | :hint | :board => @pass_to_song(command)
   }
 }
 
@@ -240,11 +244,11 @@ pub fn Match.quit(edit self) -> Text {
   "{standings(@songs())}\n\nYou leave the match unfinished."
 }
 
-fn Match.respond_in_song(edit self, line: Str, command: Command?) -> Text {
-  proved require @awaits_player() and not (commands.parse(line) returns :set_level(_))
+fn Match.pass_to_song(edit self, command: Command) -> Text {
+  proved require @awaits_player() and command is not :set_level(_)
 
   spec before = @song
-  var reply = @song.respond(line)
+  var reply = @song.answer(command)
   proof a_hint_keeps_the_lead(before.duel, before.level.depth, before.seed)
   proof if before.best_move() is some(hint) {
     a_hint_keeps_the_lead(before.duel.after(hint), before.level.depth, before.seed)

@@ -99,12 +99,15 @@ pub fn Session.respond(edit self, line: Str) -> Text {
     @is_finished() == (@duel.is_over() or commands.parse(line) returns :quit)
   }
 
-  @run(commands.parse(line)) catch e {
-    match e {
-      Mistake(mistake) => mistake.message
-      Refusal(refusal) => explain(refusal)
-    }
-  }
+  command = commands.parse(line) catch mistake { return mistake.message }
+  @answer(command)
+}
+
+// A match reads each line itself, and passes on the commands that are for its song.
+pub fn Session.answer(edit self, command: Command) -> Text {
+  proved require @awaits_player()
+
+  @run(command) catch refusal { explain(refusal) }
 }
 
 pub fn Session.quit(edit self) -> Text {
@@ -138,8 +141,8 @@ fn Session.run(edit self, command: Command) -> Text {
       @level = level
       now_plays_at(level)
     }
-    :board => board(@duel)
-    :score => fail Mistake.unknown  // Only a match has this command.
+    :board | :blank => board(@duel)
+    :score => Mistake.unknown.message  // Only a match has this command.
     :help => rules
     :quit => @quit()
   }
