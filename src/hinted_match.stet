@@ -18,13 +18,18 @@ pub fn winner_by_hints(schedule: Schedule, level: Level, lines: [Text]) -> Singe
 
     if game.is_finished() { break }
     command: Command? = commands.parse(line) catch _ { none }
+    prove command == read_as(line)
     if command == :hint and game.song.best_move() is some(hint) { named.push(hint) }
     if command is some(:record(move)) and game.song.duel.moves().has(move) {
       if not named.has(move) and game.song.best_move() != move { return none }
       named.clear()
     }
 
+    spec before = game
     _ = game.respond(line)
+    prove if not before.song.duel.is_over() { game.song_number() == before.song_number() } by {
+      prove game.songs().size == before.songs().size
+    }
   }
 
   proof a_hint_keeps_the_lead(game.song.duel, game.song.level.depth, game.song.seed)

@@ -1,12 +1,12 @@
 // The conversation in a match: each song is a single game, and there's a pause between two songs.
-part hinted_match
+part match_claims, hinted_match
 
 import ./commands { Command }
 import ./duel { Duel, Move }
 import ./fairness { a_hint_keeps_the_lead, hinted_lead, hints_draw_a_deal }
 import ./pedal { Singer, Slot }
 import ./rival { Level }
-import ./schedule { Schedule, is_swapped }
+import ./schedule { Schedule, deal_of, is_swapped }
 import ./session { Session, advice, briefing, now_plays_at, plays_at }
 import ./standings { leader, outcome, standings, total }
 
@@ -23,12 +23,12 @@ pub type Match {
   has_hinted: Bool = false,  // Whether the player has had a hint in this song.
   has_quit: Bool = false,
 }
-  claim @earlier.size < @schedule.song_count()
-  claim @song.seed == @schedule.seed_of(@earlier.size)
+  claim @song_number() < @schedule.song_count()
+  claim @song.seed == @schedule.seed_of(@song_number())
   // No song is left before its end.
   claim every duel in @earlier { duel.is_over() }
   // Until its first note, a song is as it was dealt.
-  claim if @song.duel.pedal.now() == 0 { @song.duel == @schedule.opening(@earlier.size) }
+  claim if @song.duel.pedal.now() == 0 { @song.duel == @schedule.opening(@song_number()) }
   // A change only waits in a deal that has begun, and that has another after it.
   claim if not @has_deal_begun() or @is_last_deal() { @next_level == @song.level }
   // Whatever is typed, a finished song stays as it ended, and no total falls.
@@ -39,21 +39,15 @@ pub type Match {
   claim every method { @schedule == old @schedule }
   // From its first note or hint on, both of a deal's songs are sung against the same Echo.
   claim every method {
-    if @earlier.size / 2 == (old @earlier).size / 2 and (old self).has_deal_begun() {
+    if @deal_number() == (old self).deal_number() and (old self).has_deal_begun() {
       @has_deal_begun() and @song.level == old @song.level
     }
   }
 
-spec fn Match.keeps_finished_songs(self, before: Match) -> Bool {
-  every at, duel in before.songs() {
-    if duel.is_over() { @songs().get(at) == duel }
-  }
-}
-
 // How far the player leads at the end of this deal, by following every hint from here.
 spec fn Match.hinted_lead(self) -> Int {
-  next = @earlier.size + 1
-  to_come = if is_swapped(@earlier.size) or next >= @schedule.song_count() {
+  next = @song_number() + 1
+  to_come = if is_swapped(@song_number()) or next >= @schedule.song_count() {
     0
   } else {
     hinted_lead(@schedule.opening(next), @song.level.depth, @song.seed)
@@ -85,22 +79,27 @@ fn session_for(schedule: Schedule, level: Level, song: Size) -> Session {
 // The songs that have begun.
 fn Match.songs(self) -> List<Duel> { @earlier + [@song.duel] }
 
-fn Match.is_last_song(self) -> Bool { @earlier.size + 1 == @schedule.song_count() }
+// Songs and deals count from 0.
+fn Match.song_number(self) -> Size { @earlier.size }
+
+fn Match.deal_number(self) -> Size { deal_of(@song_number()) }
+
+fn Match.is_last_song(self) -> Bool { @song_number() + 1 == @schedule.song_count() }
 
 pub fn Match.is_between_songs(self) -> Bool { @song.duel.is_over() and not @is_last_song() }
 
 pub fn Match.is_finished(self) -> Bool { @has_quit or (@song.duel.is_over() and @is_last_song()) }
 
-fn Match.first_song_of_next_deal(self) -> Size { (@earlier.size / 2 + 1) * 2 }
+fn Match.first_song_of_next_deal(self) -> Size { (@deal_number() + 1) * 2 }
 
 fn Match.is_last_deal(self) -> Bool { @first_song_of_next_deal() == @schedule.song_count() }
 
 // A deal begins with its first note or hint, which fixes its level until it's over.
 fn Match.has_deal_begun(self) -> Bool {
-  is_swapped(@earlier.size) or @song.duel.pedal.now() > 0 or @has_hinted
+  is_swapped(@song_number()) or @song.duel.pedal.now() > 0 or @has_hinted
 }
 
-fn Match.is_deal_over(self) -> Bool { is_swapped(@earlier.size) and @song.duel.is_over() }
+fn Match.is_deal_over(self) -> Bool { is_swapped(@song_number()) and @song.duel.is_over() }
 
 // The level in force. A change is waiting if this isn't `next_level`.
 fn Match.level(self) -> Level {
@@ -120,8 +119,8 @@ fn Match.request_level(edit self, level: Level) -> Text {
   proved require not @is_finished()
 
   if not @has_deal_begun() {
-    proof hints_draw_a_deal(@schedule, @earlier.size, @song.level)
-    proof hints_draw_a_deal(@schedule, @earlier.size, level)
+    proof hints_draw_a_deal(@schedule, @song_number(), @song.level)
+    proof hints_draw_a_deal(@schedule, @song_number(), level)
     @song = Session(@song.duel, level, @song.seed)
   } else if @is_last_deal() and level != @level() {
     return "Echo stays at {@level().name}, since this is the last deal. "
@@ -146,76 +145,18 @@ pub fn Match.respond(edit self, line: Str) -> Text {
   claim terminates
   claim @awaits_player()
 
-  // Between songs, a blank line begins the very next one. In a song, a legal move is played and
-  // answered. Any other line leaves every song as it was.
-  claim if (old self).is_between_songs() and line.trim().is_empty() {
-    @earlier == (old self).songs() and @song.follows(@schedule.opening(@earlier.size))
-  } else if commands.parse(line) returns :record(move) and (old @song.duel).is_legal(move) {
-    @earlier == old @earlier and @song.follows((old @song.duel).after(move))
-  } else {
-    @songs() == (old self).songs()
-  }
-
-  // A line typed between songs never skips a song, or records a note of the player's.
-  claim if (old self).is_between_songs() and @songs() != (old self).songs() {
-    @earlier == (old self).songs()
-      and not @song.duel.is_over()
-      and every slot: Slot { @song.duel.pedal.at(slot)?.singer != :player }
-  }
-
-  // The next deal is to be at the level last asked for. Only the last deal turns a request away,
-  // and only once it has begun.
-  claim if commands.parse(line) returns :set_level(level)
-      and not ((old self).is_last_deal() and (old self).has_deal_begun()) {
-    @next_level == level
-  } else {
-    @next_level == old @next_level
-  }
-
-  // That level is in force, except from when a deal has begun until it's over.
-  claim if (old self).has_deal_begun() and not (old self).is_deal_over() and not @is_deal_over() {
-    @level() == (old self).level()
-  } else {
-    @level() == @next_level
-  }
-
-  // Echo's moves go by the level that was in force when the line was typed.
-  claim if @songs() != (old self).songs() { @song.level == (old self).level() }
-
-  // Only a hint that's given counts as one, and it counts until the next song.
-  claim @has_hinted
-    == ((old @has_hinted and @earlier.size == (old @earlier).size)
-      or (commands.parse(line) returns :hint and not (old self).is_between_songs()))
+  // match_claims.stet spells these out.
+  claim songs_follow_the_line(old self, self, read_as(line))
+  claim a_pause_skips_nothing(old self, self)
+  claim the_level_follows_requests(old self, self, read_as(line))
+  claim the_reply_goes_by_the_level(self, read_as(line), result)
+  claim ends_only_when_due(self, read_as(line))
 
   // Only a legal move that isn't the hint changes where the hints lead.
   claim @hinted_lead() == (old self).hinted_lead()
     or (commands.parse(line) returns :record(move)
       and (old @song.duel).is_legal(move)
       and (old @song).best_move() != move)
-
-  // A `level` line costs nothing, whatever follows that word.
-  claim if commands.parse(line) returns :show_level | :set_level(_)
-      or commands.parse(line) fails _ {
-    @songs() == (old self).songs()
-  }
-
-  // `level` shows the level that Echo and the hints go by, and any change that's waiting.
-  claim if commands.parse(line) returns :show_level and @next_level == @level() {
-    result == "Echo plays at {@level().name}."
-  }
-
-  claim if commands.parse(line) returns :show_level | :set_level(_) and @next_level != @level() {
-    result == change_waits(@level(), @next_level, @earlier.size - @earlier.size % 2 + 2)
-  }
-
-  claim if commands.parse(line) returns :hint and @song.best_move() is some(move) {
-    result == advice(@song.duel, move) and @song.level == @level()
-  }
-
-  // Only the last song's last note, or `quit`, ends the match.
-  claim @is_finished()
-    == (@songs().count(duel => duel.is_over()) == @schedule.song_count()
-      or (not line.trim().is_empty() and commands.parse(line) returns :quit))
 
   command = commands.parse(line) catch mistake {
     // A pause takes no move or `try`, so the only mistake worth explaining there is in `level`.
@@ -266,19 +207,19 @@ fn Match.pass_to_song(edit self, command: Command) -> Text {
 fn Match.next_song(edit self) -> Text {
   proved require @is_between_songs()
 
-  spec next = @earlier.size + 1
+  next = @song_number() + 1
   proof if not is_swapped(next) { hints_draw_a_deal(@schedule, next, @next_level) }
   proof a_hint_keeps_the_lead(@song.duel, @song.level.depth, @song.seed)
   level = @level()
   @earlier.push(@song.duel)
-  @song = session_for(@schedule, level, @earlier.size)
+  @song = session_for(@schedule, level, next)
   @has_hinted = false
   @begin_song()
 }
 
 fn Match.begin_song(edit self) -> Text {
   proof a_hint_keeps_the_lead(@song.duel, @song.level.depth, @song.seed)
-  at = @earlier.size
+  at = @song_number()
   hands = if is_swapped(at) { ", hands swapped" } else { "" }
   heading = "Song {at + 1} of {@schedule.song_count()}: seed {@schedule.seed_of(at)}{hands}"
   "=== {heading} ===\n\n{@song.advance()}"

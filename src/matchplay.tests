@@ -146,8 +146,8 @@ test "following every hint draws the match, whatever levels are asked for on the
     expect is_made == (game.respond("level") == "Echo plays at {level}.")
 
     // Between deals, and before a deal's first note, a change works at once.
-    if game.earlier.size == 1 and game.is_between_songs() { expect is_made }
-    if game.earlier.size % 2 == 0 and game.song.duel.pedal.now() == 0 { expect is_made }
+    if game.song_number() == 1 and game.is_between_songs() { expect is_made }
+    if game.song_number() % 2 == 0 and game.song.duel.pedal.now() == 0 { expect is_made }
     follow_hints(edit game, 1)
   }
 

@@ -28,8 +28,10 @@ pub fn Schedule.song_count(self) -> Size { 2 * @deals }
 pub fn Schedule.seed_of(self, song: Size) -> Int {
   proved require song < @song_count()
 
-  @seed + song / 2
+  @seed + deal_of(song)
 }
+
+pub fn deal_of(song: Size) -> Size { song / 2 }
 
 pub fn is_swapped(song: Size) -> Bool { song % 2 == 1 }
 
