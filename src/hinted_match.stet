@@ -13,7 +13,7 @@ pub fn winner_by_hints(schedule: Schedule, level: Level, lines: [Text]) -> Singe
     invariant game.awaits_player() and game.hinted_lead() == 0
 
     // Once a hint is given, it stays the hint until the turn is played.
-    invariant named.is_empty() or game.has_hinted
+    invariant named.is_empty() or game.level.is_fixed
     invariant every hint in named { game.song.best_move() == hint }
 
     if game.is_finished() { break }

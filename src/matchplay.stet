@@ -2,25 +2,24 @@
 part match_claims, hinted_match
 
 import ./commands { Command }
+import ./deal_level { DealLevel, change_waits }
 import ./duel { Duel, Move }
 import ./fairness { a_hint_keeps_the_lead, hinted_lead, hints_draw_a_deal }
 import ./pedal { Singer, Slot }
 import ./rival { Level }
 import ./schedule { Schedule, deal_of, is_swapped }
-import ./session { Session, advice, briefing, now_plays_at, plays_at }
+import ./session { Session, advice, briefing }
 import ./standings { leader, outcome, standings, total }
 
 const rules = "{briefing}\n  score       show the match so far\n  help, quit"
 const reminder = "Press Enter for the next song, or type quit."
 
-// `song` is the latest to have begun, so during a pause it's the one that has just ended. Its level
-// is its deal's.
+// `song` is the latest to have begun, so during a pause it's the one that has just ended.
 pub type Match {
   schedule: Schedule,
   earlier: List<Duel> = [],
   song: Session,
-  next_level: Level,         // The next deal starts at this level.
-  has_hinted: Bool = false,  // Whether the player has had a hint in this song.
+  level: DealLevel,
   has_quit: Bool = false,
 }
   claim @song_number() < @schedule.song_count()
@@ -29,20 +28,14 @@ pub type Match {
   claim every duel in @earlier { duel.is_over() }
   // Until its first note, a song is as it was dealt.
   claim if @song.duel.pedal.now() == 0 { @song.duel == @schedule.opening(@song_number()) }
-  // A change only waits in a deal that has begun, and that has another after it.
-  claim if not @has_deal_begun() or @is_last_deal() { @next_level == @song.level }
+  claim @level_agrees_with_the_song()
   // Whatever is typed, a finished song stays as it ended, and no total falls.
   claim every method { @keeps_finished_songs(old self) }
   claim every method {
     every singer: Singer { total(@songs(), singer) >= total((old self).songs(), singer) }
   }
   claim every method { @schedule == old @schedule }
-  // From its first note or hint on, both of a deal's songs are sung against the same Echo.
-  claim every method {
-    if @deal_number() == (old self).deal_number() and (old self).has_deal_begun() {
-      @has_deal_begun() and @song.level == old @song.level
-    }
-  }
+  claim every method { @keeps_a_fixed_level(old self) }
 
 // How far the player leads at the end of this deal, by following every hint from here.
 spec fn Match.hinted_lead(self) -> Int {
@@ -63,11 +56,11 @@ pub spec fn Match.awaits_player(self) -> Bool { @song.awaits_player() }
 
 pub fn Match.new(schedule: Schedule, level: Level) -> Match {
   claim result.songs() == [schedule.opening(0)] and not result.is_finished()
-  claim result.schedule == schedule and result.level() == level and not result.has_deal_begun()
+  claim result.schedule == schedule and result.level.in_force == level and not result.level.is_fixed
   claim result.hinted_lead() == 0
 
   proof hints_draw_a_deal(schedule, 0, level)
-  Match { schedule, song: session_for(schedule, level, 0), next_level: level }
+  Match { schedule, song: session_for(schedule, level, 0), level: DealLevel(level) }
 }
 
 fn session_for(schedule: Schedule, level: Level, song: Size) -> Session {
@@ -90,52 +83,14 @@ pub fn Match.is_between_songs(self) -> Bool { @song.duel.is_over() and not @is_l
 
 pub fn Match.is_finished(self) -> Bool { @has_quit or (@song.duel.is_over() and @is_last_song()) }
 
-fn Match.first_song_of_next_deal(self) -> Size { (@deal_number() + 1) * 2 }
-
-fn Match.is_last_deal(self) -> Bool { @first_song_of_next_deal() == @schedule.song_count() }
-
-// A deal begins with its first note or hint, which fixes its level until it's over.
-fn Match.has_deal_begun(self) -> Bool {
-  is_swapped(@song_number()) or @song.duel.pedal.now() > 0 or @has_hinted
-}
-
-fn Match.is_deal_over(self) -> Bool { is_swapped(@song_number()) and @song.duel.is_over() }
-
-// The level in force. A change is waiting if this isn't `next_level`.
-fn Match.level(self) -> Level {
-  if @is_deal_over() { @next_level } else { @song.level }
-}
-
-fn Match.show_level(self) -> Text {
-  if @next_level == @level() { return plays_at(@level()) }
-  change_waits(@level(), @next_level, @first_song_of_next_deal())
-}
-
-fn change_waits(from: Level, to: Level, song: Size) -> Text {
-  "Echo stays at {from.name} for this deal, and plays at {to.name} from song {song + 1}."
-}
-
-fn Match.request_level(edit self, level: Level) -> Text {
-  proved require not @is_finished()
-
-  if not @has_deal_begun() {
-    proof hints_draw_a_deal(@schedule, @song_number(), @song.level)
-    proof hints_draw_a_deal(@schedule, @song_number(), level)
-    @song = Session(@song.duel, level, @song.seed)
-  } else if @is_last_deal() and level != @level() {
-    return "Echo stays at {@level().name}, since this is the last deal. "
-      + "Next time, use --level {level.name}."
-  }
-
-  @next_level = level
-  if @level() == level { now_plays_at(level) } else { @show_level() }
-}
+// The next deal's first song, or none in the last deal.
+fn Match.next_deal_from(self) -> Size? { @schedule.first_song_of(@deal_number() + 1) }
 
 pub fn Match.start(edit self) -> Text {
   claim terminates
   claim @awaits_player() and @earlier == old @earlier and @song.follows(old @song.duel)
-  claim @song.level == old @song.level and @next_level == old @next_level
-  claim @has_hinted == old @has_hinted and @hinted_lead() == (old self).hinted_lead()
+  claim @song.level == old @song.level and the_level_follows_requests(old self, self, none)
+  claim @hinted_lead() == (old self).hinted_lead()
 
   "{rules}\n\n{@begin_song()}"
 }
@@ -166,7 +121,7 @@ pub fn Match.respond(edit self, line: Str) -> Text {
   match command {
     // The match answers these, at any prompt.
     :score => standings(@songs())
-    :show_level => @show_level()
+    :show_level => @level.show(@next_deal_from())
     :set_level(level) => @request_level(level)
     :help => rules
     :quit => @quit()
@@ -185,9 +140,23 @@ pub fn Match.quit(edit self) -> Text {
   "{standings(@songs())}\n\nYou leave the match unfinished."
 }
 
+fn Match.request_level(edit self, asked: Level) -> Text {
+  proved require not @is_finished()
+
+  proof if not is_swapped(@song_number()) {
+    hints_draw_a_deal(@schedule, @song_number(), @song.level)
+    hints_draw_a_deal(@schedule, @song_number(), asked)
+  }
+
+  reply = @level.request(asked, @next_deal_from())
+  if not @song.duel.is_over() { @song.set_level(@level.in_force) }
+  reply
+}
+
 fn Match.pass_to_song(edit self, command: Command) -> Text {
   proved require @awaits_player() and command is not :set_level(_)
 
+  number = @song_number()
   spec before = @song
   var reply = @song.answer(command)
   proof a_hint_keeps_the_lead(before.duel, before.level.depth, before.seed)
@@ -195,7 +164,7 @@ fn Match.pass_to_song(edit self, command: Command) -> Text {
     a_hint_keeps_the_lead(before.duel.after(hint), before.level.depth, before.seed)
   }
 
-  if command == :hint { @has_hinted = true }
+  @level.update(number, @song.duel, gave_hint: command == :hint)
   if @song.duel.is_over() {
     reply.add("\n\n{standings(@songs())}")
     if @is_last_song() { reply.add("\n\n{outcome(@songs())}") }
@@ -208,19 +177,19 @@ fn Match.next_song(edit self) -> Text {
   proved require @is_between_songs()
 
   next = @song_number() + 1
-  proof if not is_swapped(next) { hints_draw_a_deal(@schedule, next, @next_level) }
+  proof if not is_swapped(next) { hints_draw_a_deal(@schedule, next, @level.in_force) }
   proof a_hint_keeps_the_lead(@song.duel, @song.level.depth, @song.seed)
-  level = @level()
   @earlier.push(@song.duel)
-  @song = session_for(@schedule, level, next)
-  @has_hinted = false
+  @song = session_for(@schedule, @level.in_force, next)
   @begin_song()
 }
 
 fn Match.begin_song(edit self) -> Text {
   proof a_hint_keeps_the_lead(@song.duel, @song.level.depth, @song.seed)
-  at = @song_number()
-  hands = if is_swapped(at) { ", hands swapped" } else { "" }
-  heading = "Song {at + 1} of {@schedule.song_count()}: seed {@schedule.seed_of(at)}{hands}"
-  "=== {heading} ===\n\n{@song.advance()}"
+  number = @song_number()
+  hands = if is_swapped(number) { ", hands swapped" } else { "" }
+  heading = "Song {number + 1} of {@schedule.song_count()}: seed {@schedule.seed_of(number)}{hands}"
+  opening = @song.advance()
+  @level.update(number, @song.duel, gave_hint: false)
+  "=== {heading} ===\n\n{opening}"
 }

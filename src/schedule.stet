@@ -31,6 +31,11 @@ pub fn Schedule.seed_of(self, song: Size) -> Int {
   @seed + deal_of(song)
 }
 
+// Returns none if the match ends before that deal.
+pub fn Schedule.first_song_of(self, deal: Size) -> Size? {
+  if deal < @deals { 2 * deal } else { none }
+}
+
 pub fn deal_of(song: Size) -> Size { song / 2 }
 
 pub fn is_swapped(song: Size) -> Bool { song % 2 == 1 }

@@ -138,7 +138,7 @@ fn Session.run(edit self, command: Command) -> Text {
     :hint => @hint()
     :show_level => plays_at(@level)
     :set_level(level) => {
-      @level = level
+      @set_level(level)
       now_plays_at(level)
     }
     :board | :blank => board(@duel)
@@ -147,6 +147,8 @@ fn Session.run(edit self, command: Command) -> Text {
     :quit => @quit()
   }
 }
+
+pub fn Session.set_level(edit self, level: Level) { @level = level }
 
 pub fn plays_at(level: Level) -> Text { "Echo plays at {level.name}." }
 
