@@ -8,7 +8,10 @@ pub fn winner_by_hints(schedule: Schedule, level: Level, lines: [Text]) -> Singe
   claim result is none
 
   var game = Match(schedule, level), named = List<Move>()
+  spec fresh = game
   _ = game.start()
+  proof hints_draw_a_deal(schedule, 0, level)
+  proof a_hint_keeps_the_lead(fresh.song.duel, level.depth, fresh.song.seed)
   for line in lines {
     invariant game.awaits_player() and game.hinted_lead() == 0
 
@@ -27,6 +30,7 @@ pub fn winner_by_hints(schedule: Schedule, level: Level, lines: [Text]) -> Singe
 
     spec before = game
     _ = game.respond(line)
+    proof hints_keep_the_match_lead(before, game, command)
     prove if not before.song.duel.is_over() { game.song_number() == before.song_number() } by {
       prove game.songs().size == before.songs().size
     }
@@ -34,4 +38,47 @@ pub fn winner_by_hints(schedule: Schedule, level: Level, lines: [Text]) -> Singe
 
   proof a_hint_keeps_the_lead(game.song.duel, game.song.level.depth, game.song.seed)
   if game.song.duel.is_over() and game.is_last_song() { leader(game.songs()) } else { none }
+}
+
+// How far the player leads at the end of this deal, by following every hint from here.
+spec fn Match.hinted_lead(self) -> Int {
+  next = @song_number() + 1
+  to_come = if is_swapped(@song_number()) or next >= @schedule.song_count() {
+    0
+  } else {
+    hinted_lead(@schedule.opening(next), @song.level.depth, @song.seed)
+  }
+
+  @earlier.sum(song => song.points(:player))
+    - @earlier.sum(song => song.points(:rival))
+    + hinted_lead(@song.duel, @song.level.depth, @song.seed)
+    + to_come
+}
+
+// Only a legal move that isn't the hint changes where the hints lead.
+proof fn hints_keep_the_match_lead(before: Match, after: Match, command: Command?) {
+  require before.awaits_player(), not before.is_finished(), after.schedule == before.schedule
+  require songs_follow_the_line(before, after, command)
+  require the_level_follows_requests(before, after, command), after.keeps_a_fixed_level(before)
+  require if command is some(:record(move)) and before.song.duel.is_legal(move) {
+    before.song.best_move() == move
+  }
+
+  claim after.hinted_lead() == before.hinted_lead()
+
+  spec song = before.song
+  spec number = after.song_number()
+  a_hint_keeps_the_lead(song.duel, song.level.depth, song.seed)
+  if not is_swapped(number) {
+    hints_draw_a_deal(after.schedule, number, song.level)
+    hints_draw_a_deal(after.schedule, number, after.song.level)
+  }
+
+  if before.is_between_songs() and command == :blank {
+    a_hint_keeps_the_lead(after.schedule.opening(number), after.song.level.depth, after.song.seed)
+  } else if command is some(:record(move)) and song.duel.is_legal(move) {
+    a_hint_keeps_the_lead(song.duel.after(move), song.level.depth, song.seed)
+  } else {
+    prove after.earlier == before.earlier and after.song.duel == song.duel
+  }
 }

@@ -37,29 +37,12 @@ pub type Match {
   claim every method { @schedule == old @schedule }
   claim every method { @keeps_a_fixed_level(old self) }
 
-// How far the player leads at the end of this deal, by following every hint from here.
-spec fn Match.hinted_lead(self) -> Int {
-  next = @song_number() + 1
-  to_come = if is_swapped(@song_number()) or next >= @schedule.song_count() {
-    0
-  } else {
-    hinted_lead(@schedule.opening(next), @song.level.depth, @song.seed)
-  }
-
-  @earlier.sum(song => song.points(:player))
-    - @earlier.sum(song => song.points(:rival))
-    + hinted_lead(@song.duel, @song.level.depth, @song.seed)
-    + to_come
-}
-
 pub spec fn Match.awaits_player(self) -> Bool { @song.awaits_player() }
 
 pub fn Match.new(schedule: Schedule, level: Level) -> Match {
   claim result.songs() == [schedule.opening(0)] and not result.is_finished()
   claim result.schedule == schedule and result.level.in_force == level and not result.level.is_fixed
-  claim result.hinted_lead() == 0
 
-  proof hints_draw_a_deal(schedule, 0, level)
   Match { schedule, song: session_for(schedule, level, 0), level: DealLevel(level) }
 }
 
@@ -90,7 +73,6 @@ pub fn Match.start(edit self) -> Text {
   claim terminates
   claim @awaits_player() and @earlier == old @earlier and @song.follows(old @song.duel)
   claim @song.level == old @song.level and the_level_follows_requests(old self, self, none)
-  claim @hinted_lead() == (old self).hinted_lead()
 
   "{rules}\n\n{@begin_song()}"
 }
@@ -106,12 +88,6 @@ pub fn Match.respond(edit self, line: Str) -> Text {
   claim the_level_follows_requests(old self, self, read_as(line))
   claim the_reply_goes_by_the_level(self, read_as(line), result)
   claim ends_only_when_due(self, read_as(line))
-
-  // Only a legal move that isn't the hint changes where the hints lead.
-  claim @hinted_lead() == (old self).hinted_lead()
-    or (commands.parse(line) returns :record(move)
-      and (old @song.duel).is_legal(move)
-      and (old @song).best_move() != move)
 
   command = commands.parse(line) catch mistake {
     // A pause takes no move or `try`, so the only mistake worth explaining there is in `level`.
@@ -143,11 +119,6 @@ pub fn Match.quit(edit self) -> Text {
 fn Match.request_level(edit self, asked: Level) -> Text {
   proved require not @is_finished()
 
-  proof if not is_swapped(@song_number()) {
-    hints_draw_a_deal(@schedule, @song_number(), @song.level)
-    hints_draw_a_deal(@schedule, @song_number(), asked)
-  }
-
   reply = @level.request(asked, @next_deal_from())
   if not @song.duel.is_over() { @song.set_level(@level.in_force) }
   reply
@@ -157,13 +128,7 @@ fn Match.pass_to_song(edit self, command: Command) -> Text {
   proved require @awaits_player() and command is not :set_level(_)
 
   number = @song_number()
-  spec before = @song
   var reply = @song.answer(command)
-  proof a_hint_keeps_the_lead(before.duel, before.level.depth, before.seed)
-  proof if before.best_move() is some(hint) {
-    a_hint_keeps_the_lead(before.duel.after(hint), before.level.depth, before.seed)
-  }
-
   @level.update(number, @song.duel, gave_hint: command == :hint)
   if @song.duel.is_over() {
     reply.add("\n\n{standings(@songs())}")
@@ -177,15 +142,12 @@ fn Match.next_song(edit self) -> Text {
   proved require @is_between_songs()
 
   next = @song_number() + 1
-  proof if not is_swapped(next) { hints_draw_a_deal(@schedule, next, @level.in_force) }
-  proof a_hint_keeps_the_lead(@song.duel, @song.level.depth, @song.seed)
   @earlier.push(@song.duel)
   @song = session_for(@schedule, @level.in_force, next)
   @begin_song()
 }
 
 fn Match.begin_song(edit self) -> Text {
-  proof a_hint_keeps_the_lead(@song.duel, @song.level.depth, @song.seed)
   number = @song_number()
   hands = if is_swapped(number) { ", hands swapped" } else { "" }
   heading = "Song {number + 1} of {@schedule.song_count()}: seed {@schedule.seed_of(number)}{hands}"
