@@ -39,7 +39,7 @@ pub type Duel { pub readonly pedal: Pedal, pub readonly turn: Singer, hands: [Ha
   claim 2 * @hand(@turn).size() >= @turns_left()
   claim 2 * @hand(@turn.other()).size() >= @turns_left() - 1
 
-spec fn Duel.turns_left(self) -> Int { slot_count - @pedal.now() / bar_beats }
+pub spec fn Duel.turns_left(self) -> Int { slot_count - @pedal.now() / bar_beats }
 
 pub fn Duel.new(player: [Note], rival: [Note], first: Singer) -> Duel {
   require player.size == hand_size, rival.size == hand_size

@@ -1,5 +1,5 @@
 // The search chooses the same move for either singer, so a hint is what Echo would really play.
-// This never runs.
+// This is step 2 of the proof that fairness.stet outlines, and never runs.
 part of rival
 
 pub proof fn best_move_is_mirrored(a: Duel, b: Duel, depth: Depth, seed: Int) {

@@ -4,7 +4,7 @@ part match_claims, hinted_match
 import ./commands { Command }
 import ./deal_level { DealLevel, change_waits }
 import ./duel { Duel, Move }
-import ./fairness { a_hint_keeps_the_lead, hinted_lead, hints_draw_a_deal }
+import ./fairness { a_hint_keeps_the_song_lead, song_lead_by_hints, hints_draw_a_deal }
 import ./pedal { Singer, Slot }
 import ./rival { Level }
 import ./schedule { Schedule, deal_of, is_swapped }

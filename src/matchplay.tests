@@ -127,6 +127,21 @@ test "following every hint draws the match" (seed: i32) {
   expect reply.ends_with("\n\nThe match is a draw.")
 }
 
+test "the proof's match tells a draw from an unfinished match, and from a move that's no hint" {
+  var game = started(11, 1), lines = List<Text>()
+  while not game.is_finished() {
+    line = hinted_line(edit game)
+    _ = game.respond(line)
+    lines.append(["hint", "level normal", line])
+  }
+
+  expect result_by_hints(game.schedule, :easy, lines) == :drawn
+  expect result_by_hints(game.schedule, :easy, lines.filter(line => line != "hint")) == :drawn
+  expect result_by_hints(game.schedule, :easy, lines[..lines.size - 1]) == :unfinished
+  expect result_by_hints(game.schedule, :easy, ["quit"] + lines) == :unfinished
+  expect result_by_hints(game.schedule, :easy, every_move_typed()) == :strayed
+}
+
 test "once the last deal has begun, a request for another level changes nothing" {
   var game = started(11, 1)
   follow_hints(edit game, each(0..13))

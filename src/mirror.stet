@@ -1,5 +1,6 @@
 // Two duels are mirrors if they differ only in that the singers have changed places. This never
-// runs: it shows that the rules treat both singers alike.
+// runs: it shows that the rules treat both singers alike, which is step 1 of the proof that
+// fairness.stet outlines.
 import ./duel { Duel, Move }
 import ./music { Note }
 import ./pedal { Recording, Singer, Slot, Track, all_slots }
