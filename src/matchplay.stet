@@ -5,13 +5,13 @@ import ./commands { Command }
 import ./deal_level { DealLevel, change_waits }
 import ./duel { Duel, Move }
 import ./fairness { a_hint_keeps_the_song_lead, song_lead_by_hints, hints_draw_a_deal }
+import ./help { match_rules }
 import ./pedal { Singer, Slot }
 import ./rival { Level }
 import ./schedule { Schedule, deal_of, is_swapped }
-import ./session { Session, advice, briefing }
+import ./session { Session, advice }
 import ./standings { leader, outcome, standings, total }
 
-const rules = "{briefing}\n  score       show the match so far\n  help, quit"
 const reminder = "Press Enter for the next song, or type quit."
 
 // `song` is the latest to have begun, so during a pause it's the one that has just ended.
@@ -74,7 +74,7 @@ pub fn Match.start(edit self) -> Text {
   claim @awaits_player() and @earlier == old @earlier and @song.follows(old @song.duel)
   claim @song.level == old @song.level and the_level_follows_requests(old self, self, none)
 
-  "{rules}\n\n{@begin_song()}"
+  "{match_rules}\n\n{@begin_song()}"
 }
 
 pub fn Match.respond(edit self, line: Str) -> Text {
@@ -99,7 +99,7 @@ pub fn Match.respond(edit self, line: Str) -> Text {
     :score => standings(@songs())
     :show_level => @level.show(@next_deal_from())
     :set_level(level) => @request_level(level)
-    :help => rules
+    :help => match_rules
     :quit => @quit()
     // A pause answers the others, and waits for a blank line.
     :blank if @is_between_songs() => @next_song()

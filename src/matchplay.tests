@@ -30,7 +30,7 @@ test "each song is a heading and then a single game, with the deal's seed and th
   (first, level) = (each(Singer.all), each(Level.easy, Level.normal))
   var game = Match(Schedule.of(-1, 2, first) else panic("the seeds fit"), level)
   for at, (heading, seed, opening) in [
-    ("{rules}\n\n=== Song 1 of 4: seed -1 ===", -1, Duel.deal(-1, first)),
+    ("{match_rules}\n\n=== Song 1 of 4: seed -1 ===", -1, Duel.deal(-1, first)),
     ("=== Song 2 of 4: seed -1, hands swapped ===", -1, Duel.deal(-1, first).swapped()),
     ("=== Song 3 of 4: seed 0 ===", 0, Duel.deal(0, first)),
     ("=== Song 4 of 4: seed 0, hands swapped ===", 0, Duel.deal(0, first).swapped()),

@@ -1,6 +1,6 @@
 // Tells the player what the pedal plays.
 import ./duel { Duel, Move, finale_start, song_beats }
-import ./grid { card, loop_name, name_of, owned_by, page }
+import ./grid { card, loop_name, name_of, owned_by, page, tally }
 import ./pedal { Pedal, Track }
 import ./scoring { award_on }
 
@@ -32,7 +32,8 @@ pub fn verdict(player_points: Int, rival_points: Int) -> Text {
     "It's a draw."
   }
 
-  "You {player_points}, Echo {rival_points}. {outcome}"
+  points = tally(singer => if singer == :player { player_points } else { rival_points })
+  "{points}. {outcome}"
 }
 
 fn passage(pedal: Pedal, start: Size, end: Size) -> Text {

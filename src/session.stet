@@ -2,29 +2,10 @@
 import ./board { board, forecast }
 import ./commands { Command, Mistake }
 import ./duel { Duel, Move, Refusal }
+import ./help { song_rules }
 import ./playback
 import ./rival { Level }
 import ./sheet { sheet }
-
-// The rules up to their last line, above which a match lists one more command.
-pub const briefing = """
-  You and Echo take turns recording note cards into loops of 3, 4 and 5 beats.
-  A note returns each time its loop comes round, forever, so the loops slide
-  against one another. Whenever the three notes on a beat make a listed chord,
-  whoever recorded the newest of them scores, no matter who owns the other two.
-
-  The pedal plays 5 beats after each turn. When all 12 steps are filled, the
-  choir sings a finale of 60 beats, in which every alignment is heard once.
-  So a chord that you time to sound before the finale scores twice.
-
-    E 4 2       record your E in the 4-loop, on step 2
-    try E       see what your E would win on each free step
-    hint        ask what Echo would do in your place
-    level hard  change the level to easy, normal or hard
-    board       show the loops again: [E] is yours, and (E) is Echo's
-  """
-
-const rules = "{briefing}\n  help, quit"
 
 table explain(refusal: Refusal) -> Str {
   :song_over   => "The song is over."
@@ -69,7 +50,7 @@ pub fn Session.start(edit self) -> Text {
   claim @awaits_player() and @follows(old @duel) and @level == old @level
   claim if not (old self).is_finished() { @is_finished() == @duel.is_over() }
 
-  "{rules}\n\n{@advance()}"
+  "{song_rules}\n\n{@advance()}"
 }
 
 pub fn Session.respond(edit self, line: Str) -> Text {
@@ -143,7 +124,7 @@ fn Session.run(edit self, command: Command) -> Text {
     }
     :board | :blank => board(@duel)
     :score => Mistake.unknown.message  // Only a match has this command.
-    :help => rules
+    :help => song_rules
     :quit => @quit()
   }
 }

@@ -92,8 +92,8 @@ test "the game's seed settles the ties of Echo and its hints alike" {
 
 test "the rules are shown at the start and on request, and so is the board" {
   var session = Session(opening(), :easy, 0)
-  expect session.start() == "{rules}\n\n{board(opening())}"
-  expect session.respond("help") == rules
+  expect session.start() == "{song_rules}\n\n{board(opening())}"
+  expect session.respond("help") == song_rules
   expect session.respond("") == board(opening())
   expect not session.is_finished()
 }
