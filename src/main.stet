@@ -1,5 +1,6 @@
 import cli
 import io
+import ./conversation { converse }
 import ./duel { Duel }
 import ./matchplay { Match }
 import ./pedal { Singer }
@@ -9,9 +10,6 @@ import ./session { Session }
 
 // A fresh seed is kept short, so that it's easy to type again.
 const fresh_seeds = 1_000_000
-
-const move_prompt = "Your move (note, loop, step)?"
-const pause_prompt = "Next song (Enter, or quit)?"
 
 // A musical placement game against the computer.
 data Options {
@@ -44,15 +42,7 @@ fn play_song(seed: Int, first: Singer, level: Level) {
   var session = Session(Duel.deal(seed, first), level, seed)
   Console.print("DUEL ON A LOOP PEDAL (seed {seed}, {level.name})\n")
   Console.print(session.start())
-
-  var input = io.stdin()
-  while not session.is_finished() {
-    Console.print("\n{move_prompt}")
-    typed = input.read_line()
-    Console.print(
-      if typed is some(line) { session.respond(line.utf8_lossy()) } else { session.quit() }
-    )
-  }
+  converse(edit session)
 }
 
 fn play_match(schedule: Schedule, level: Level) {
@@ -60,11 +50,5 @@ fn play_match(schedule: Schedule, level: Level) {
   length = "match of {schedule.song_count()} songs"
   Console.print("DUEL ON A LOOP PEDAL (seed {schedule.seed_of(0)}, {level.name}, {length})\n")
   Console.print(game.start())
-
-  var input = io.stdin()
-  while not game.is_finished() {
-    Console.print("\n{if game.is_between_songs() { pause_prompt } else { move_prompt }}")
-    typed = input.read_line()
-    Console.print(if typed is some(line) { game.respond(line.utf8_lossy()) } else { game.quit() })
-  }
+  converse(edit game)
 }
