@@ -20,7 +20,7 @@ pub fn board(duel: Duel) -> Text {
   lines.push("Coming up (a number is a free step):")
   lines.append(preview(duel.pedal))
   lines.push("")
-  for singer in Singer.all { lines.push(standing(duel, singer)) }
+  for singer in Singer.all { lines.push(hand_and_points(duel, singer)) }
   page(lines)
 }
 
@@ -75,7 +75,7 @@ fn preview(pedal: Pedal) -> List<Text> {
   lines
 }
 
-fn standing(duel: Duel, singer: Singer) -> Text {
+fn hand_and_points(duel: Duel, singer: Singer) -> Text {
   cards =
     Note.all.flat_map(note => List.filled(duel.hand(singer).count(note), note.letter)).join(" ")
   hand = grid.owned_by(singer, cards)

@@ -56,16 +56,16 @@ spec fn is_no_better(duel: Duel, move: Move, depth: Depth, margin: Int, points: 
       and worth(duel, move) <= points)
 }
 
-// Whether a move is among the choices, and all those before it fall short of this margin.
+// Whether a move is among the candidates, and all those before it fall short of this margin.
 spec fn is_first_to_reach(
   duel: Duel,
-  choices: [Choice],
+  candidates: [Candidate],
   move: Move,
   depth: Depth,
   margin: Int,
 ) -> Bool {
-  any at in 0..choices.size {
-    choices[at].move == move
-      and every i in 0..at { margin_of(duel, choices[i].move, depth) < margin }
+  any at in 0..candidates.size {
+    candidates[at].move == move
+      and every i in 0..at { margin_of(duel, candidates[i].move, depth) < margin }
   }
 }

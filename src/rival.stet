@@ -76,7 +76,10 @@ pub proof fn no_chord_is_overlooked(duel: Duel, move: Move, beat: Size) {
   }
 }
 
-// `margin` is how many more points than their opponent the mover wins.
+// A move that's still to be searched, and the points that it wins by itself.
+data Candidate { move: Move, worth: Int }
+
+// The search's move. `margin` is how many more points than their opponent the mover wins.
 data Choice { move: Move, margin: Int }
 
 // This is more than any song can score.
@@ -88,8 +91,8 @@ pub fn best_move(duel: Duel, depth: Depth, seed: Int) -> Move? {
   claim (result is none) == duel.is_over()
   claim if result is some(move) { is_best(duel, move, depth) }
   claim if result is some(move) {
-    choices = ranked(duel, shuffled(duel.moves(), seed, duel.pedal.now()))
-    is_first_to_reach(duel, choices, move, depth, margin_of(duel, move, depth))
+    candidates = ranked(duel, shuffled(duel.moves(), seed, duel.pedal.now()))
+    is_first_to_reach(duel, candidates, move, depth, margin_of(duel, move, depth))
   }
 
   search(duel, shuffled(duel.moves(), seed, duel.pedal.now()), depth, -unbounded, unbounded)?.move
@@ -104,35 +107,35 @@ fn shuffled(moves: [Move], seed: Int, beat: Size) -> List<Move> {
 }
 
 // The moves, with what each is worth by itself, and the highest first.
-fn ranked(duel: Duel, moves: [Move]) -> List<Choice> {
+fn ranked(duel: Duel, moves: [Move]) -> List<Candidate> {
   proved require every move in moves { duel.is_legal(move) }
   claim result.size == moves.size
-  claim every choice in result {
-    moves.has(choice.move) and choice.margin == worth(duel, choice.move)
+  claim every candidate in result {
+    moves.has(candidate.move) and candidate.worth == worth(duel, candidate.move)
   }
 
   claim every move in moves {
-    any choice in result { choice.move == move }
+    any candidate in result { candidate.move == move }
   }
 
   claim every i in 0..result.size {
-    every j in i..result.size { result[i].margin >= result[j].margin }
+    every j in i..result.size { result[i].worth >= result[j].worth }
   }
 
   highest_first(valued(duel, moves))
 }
 
-fn valued(duel: Duel, moves: [Move]) -> List<Choice> {
+fn valued(duel: Duel, moves: [Move]) -> List<Candidate> {
   proved require every move in moves { duel.is_legal(move) }
   claim result.size == moves.size
-  claim every at, move in moves { result[at] == Choice { move, margin: worth(duel, move) } }
+  claim every at, move in moves { result[at] == Candidate { move, worth: worth(duel, move) } }
 
-  moves.map(move => Choice { move, margin: worth(duel, move) })
+  moves.map(move => Candidate { move, worth: worth(duel, move) })
 }
 
-fn highest_first(take choices: List<Choice>) -> List<Choice> {
-  choices.sort_by(choice => -choice.margin)
-  choices
+fn highest_first(take candidates: List<Candidate>) -> List<Candidate> {
+  candidates.sort_by(candidate => -candidate.worth)
+  candidates
 }
 
 // Each turn shifts the search's window by a move's worth, so it leaves room for `depth` of those.
@@ -166,11 +169,14 @@ fn search(duel: Duel, moves: [Move], depth: Depth, floor: Int, ceiling: Int) -> 
     is_first_to_reach(duel, ranked(duel, moves), found.move, depth, found.margin)
   }
 
-  choices = ranked(duel, moves)
-  if depth == 1 { return choices.first() }
+  candidates = ranked(duel, moves)
+  if depth == 1 {
+    // With no reply to look at, a move's margin is its worth.
+    return candidates.first().map(top => Choice { move: top.move, margin: top.worth })
+  }
 
   var best: Choice? = none, assured = floor
-  for at, choice in choices {
+  for at, candidate in candidates {
     invariant (best is none) == (at == 0)
     invariant assured < ceiling and assured == max(floor, best?.margin else floor)
 
@@ -181,21 +187,21 @@ fn search(duel: Duel, moves: [Move], depth: Depth, floor: Int, ceiling: Int) -> 
 
     invariant if best is some(found) {
       every i in 0..at {
-        is_no_better(duel, choices[i].move, depth, found.margin, worth(duel, found.move))
+        is_no_better(duel, candidates[i].move, depth, found.margin, worth(duel, found.move))
       }
     }
 
     invariant if best is some(found) and found.margin > floor {
-      is_first_to_reach(duel, choices, found.move, depth, found.margin)
+      is_first_to_reach(duel, candidates, found.move, depth, found.margin)
     }
 
     // Thanks to the ranking, a later move that only ties with it can't score more itself.
     invariant if best is some(found) {
-      every i in at..choices.size { choices[i].margin <= worth(duel, found.move) }
+      every i in at..candidates.size { candidates[i].worth <= worth(duel, found.move) }
     }
 
-    margin = margin_after_reply(duel, choice, depth, assured, ceiling)
-    if margin > (best?.margin else -unbounded) { best = Choice { move: choice.move, margin } }
+    margin = margin_after_reply(duel, candidate, depth, assured, ceiling)
+    if margin > (best?.margin else -unbounded) { best = Choice { move: candidate.move, margin } }
     assured = max(assured, margin)
     if assured >= ceiling { break }
   }
@@ -204,16 +210,22 @@ fn search(duel: Duel, moves: [Move], depth: Depth, floor: Int, ceiling: Int) -> 
 }
 
 // A ranked move's margin once the opponent has answered it, which is exact in the same range.
-fn margin_after_reply(duel: Duel, choice: Choice, depth: Depth, floor: Int, ceiling: Int) -> Int {
-  proved require duel.is_legal(choice.move) and choice.margin == worth(duel, choice.move)
+fn margin_after_reply(
+  duel: Duel,
+  candidate: Candidate,
+  depth: Depth,
+  floor: Int,
+  ceiling: Int,
+) -> Int {
+  proved require duel.is_legal(candidate.move) and candidate.worth == worth(duel, candidate.move)
   proved require depth > 1, is_window(floor, ceiling, depth)
   decreases (depth, 0)
   claim is_possible(result, depth)
-  claim if result > floor { margin_of(duel, choice.move, depth) >= result }
-  claim if result < ceiling { margin_of(duel, choice.move, depth) <= result }
+  claim if result > floor { margin_of(duel, candidate.move, depth) >= result }
+  claim if result < ceiling { margin_of(duel, candidate.move, depth) <= result }
 
-  next = duel.after(choice.move)
-  reply = search(next, next.moves(), depth - 1, choice.margin - ceiling, choice.margin - floor)
-  prove margin_of(duel, choice.move, depth) == choice.margin - best_margin(next, depth - 1)
-  choice.margin - (reply?.margin else 0)
+  next = duel.after(candidate.move)
+  reply = search(next, next.moves(), depth - 1, candidate.worth - ceiling, candidate.worth - floor)
+  prove margin_of(duel, candidate.move, depth) == candidate.worth - best_margin(next, depth - 1)
+  candidate.worth - (reply?.margin else 0)
 }
