@@ -7,7 +7,7 @@
 4. Points that I've won are never taken away.
 5. We take turns, and each plays only cards from their own hand. A refused move costs nothing.
 6. The computer values a note over the whole combined cycle, and not just the next few beats.
-7. The sheet gives each singer two totals, even when they're 0, which add up to their points in the verdict. The one above the music is what was announced during play, on beats 1 to 60, including the bar after the last turn. The one below is the sum of their row under the music, which is the finale, beats 61 to 120.
+7. The sheet gives each singer two totals, even when they're 0, which add up to their points in the verdict. The one directly under the legend is what was announced during play, on beats 1 to 60, including the bar after the last turn. The one between the music and the verdict is the sum of their row under the music, which is the finale, beats 61 to 120.
 8. A match is fair. Each singer gets each hand once, in the same seat, so following every hint always draws the match. That holds whatever else I type, if each of my moves is one that `hint` named at any time during that turn, or would have named just then.
 9. A singer's total in a match is the sum of their songs, and never falls. A finished song's row is its verdict, and never changes.
 10. A line typed between songs never records a note of mine or skips a song.

@@ -1,24 +1,27 @@
 # Duel on a Loop Pedal
 
-A musical placement game for the terminal. You and the computer, Echo, record note cards into loops
-of three, four and five beats. Every note returns forever, and helps whoever later completes a chord
-around it. At the end you get the finished choir as sheet music, with the points that make up the
-result.
+This is a musical placement game for the terminal. You and the computer, Echo, take turns recording
+note cards into loops of three, four and five beats. Every note returns forever, and helps whoever
+later completes a chord around it. You try to win more points from chords than Echo does, and at the
+end you get the finished choir as sheet music.
+
+These commands build the game and start a song:
 
     stet build
     tmp/main
-    tmp/main --level hard --seed 7 --lead
-    tmp/main --match 3
 
-`--level` is `easy`, `normal` or `hard`, at which Echo looks 1, 2 or 4 turns ahead. `--seed` repeats
-a deal, and with the same options and moves, a whole game. Echo goes first unless you `--lead`, which
-is harder, since the last note is the newest.
+| Option | What it does |
+|-|-|
+| `--level hard` | Echo looks 1 turn ahead at `easy`, 2 at `normal`, which is the default, and 4 at `hard`. |
+| `--seed 7` | The same seed repeats a deal, and with the same options and moves, a whole game. |
+| `--lead` | You go first in place of Echo. That's harder, since it gives Echo the last note. |
+| `--match 3` | You play a match of that many deals, and not a single song. |
 
-## How to play
+## Playing a song
 Each singer has seven cards, face up, and plays six. Type `E 4 2` to record your E in the four-beat
 loop, on step 2. The pedal plays five beats after each turn. When all twelve steps are filled, the
-choir sings a finale of one whole 60-beat cycle, and the singer with more points wins. Equal points are
-a draw. The sheet music shows the finale, with the points brought forward from play above it, and those won in it below.
+choir sings a finale of one whole 60-beat cycle, which is printed as sheet music. The singer with more
+points wins, and equal points are a draw.
 
 Whenever the three notes on a beat make one of these chords, the owner of the newest note scores.
 
@@ -35,6 +38,57 @@ holds the third.
 `try E` shows what your E would win on each free step, and `hint` says what Echo would do in your
 place. Both are free, and you can ask as often as you like. `board` shows the loops again, `help`
 shows the rules, and `quit` leaves the game with no winner.
+
+### An example
+Run `tmp/main --seed 7`. The game prints its rules, Echo's first note and the board, and then goes on
+as below. The lines that you type are marked here with `>`.
+
+```text
+Your move (note, loop, step)?
+> C 3 1
+You recorded [C] on step 1 of the 3-loop.
+  Beats 6 to 10 pass with no chord.
+
+Echo recorded (G) on step 5 of the 5-loop.
+  Beats 11 to 15 pass with no chord.
+
+=== Turn 4 of 12 ===
+step     1   2   3   4   5          Chords, in any order
+3-loop  [C]  .   .                  3 points  C=CEG   F=FAC   G=GBD
+4-loop   .   .   .  (E)             2 points Dm=DFA  Em=EGB  Am=ACE
+5-loop   .   .   .   .  (G)         1 point  B°=BDF
+
+Coming up (a number is a free step):
+beat    16  17  18  19  20  21  22  23  24  25  26  27  28  29  30
+3-loop  [C]  2   3  [C]  2   3  [C]  2   3  [C]  2   3  [C]  2   3
+4-loop  (E)  1   2   3  (E)  1   2   3  (E)  1   2   3  (E)  1   2
+5-loop   1   2   3   4  (G)  1   2   3   4  (G)  1   2   3   4  (G)
+chord    .   .   .   .   .   .   .   .   .   .   .   .   .   .   .
+
+You     [D D E F F B]     0 points, 0 more to come
+Echo    (C E F B B)       0 points, 6 more to come
+
+Your move (note, loop, step)?
+> try E
+By the end of the song, your E would win:
+step     1   2   3   4   5
+3-loop  [C]  0   0
+4-loop   6   3   6  (E)
+5-loop   0   0   0   0  (G)
+
+Your move (note, loop, step)?
+> hint
+Echo would play E 4 3, for 6 points.
+
+Your move (note, loop, step)?
+> quit
+You leave the song unfinished.
+```
+
+Your cards are in square brackets, and Echo's are in round ones. Echo's G made C major out of your C and
+its own E, so Echo has 6 points to come. An E of yours in the four-beat loop would make that chord
+too. It wins 6 points on a step where the three notes meet both before the finale and in it, and 3
+where they only meet in the finale.
 
 ## Playing a match
 In one song, the deal and the seat count for a lot. `--match N` plays 1 to 9 deals, and sings each
@@ -64,88 +118,41 @@ over. Nothing else fixes it.
   without `--lead`, that's so from the very start, so choose the level with `--level`.
 
 ## What's proved
-The rules below are proved of the game's state. Reading what you type, and turning that state into
-text, are only tested, unless a rule says otherwise.
+The compiler proves these rules for every game. They're about the game's state, and take each line as
+the game has read it. `stet prove --list-claims` gives them in full.
 
-The notes and the points:
-- From when it's recorded, a note sounds on exactly the beats that its step and loop dictate.
-- No note is ever erased or replaced, whatever you type.
-- A beat has a winner exactly when its three notes form a listed chord. That's the owner of the newest
-  one, who gets the chord's points. No beat scores for both singers.
-- A move never changes the outcome of a beat that has been played, or of a chord that's still to come.
-- A singer's points are those of the beats played so far, five for each turn, and at the end those of
-  all 120. Any chord that the pedal would ever sound is heard in the finale.
-- A singer's points never fall, and nor does their sum with the points to come, whatever you type.
-  The points to come are never negative, and none are left at the end.
-- A singer's points brought forward are those of beats 1 to 60, each bar counting what it won when it
-  was played. Their points for the finale are those of beats 61 to 120. The two add up to their result.
-- A move adds nothing to what the opponent will have at the end.
-
-The turns:
-- Each singer is dealt seven cards, and no more than three of any note are dealt in all.
-- A move is accepted exactly when the song isn't over, the card is in the mover's hand and the step
-  is free. It records that note, spends only that card and passes the turn. A refused move changes
-  nothing.
-- The song is over exactly when all twelve steps are filled. Until then the mover has a legal move.
-- During a song, your lines are only taken on your own turn. One that's read as a legal move plays that move, and
-  Echo answers with exactly one move of its own, unless the song is over. Any other line leaves the
-  notes, the hands and the turn as they were.
-- A line ends a single game exactly when it's read as `quit` or leads to the last note.
-
-Echo:
-- The value that Echo gives a legal move is exactly what it adds to the mover's points over the whole
-  song, of which at least one full cycle is always left. No chord that it completes is too far off
-  to count.
-- Echo's move is always legal, and is the best by plain minimax over those values, looking as far
-  ahead as the level in force says. Among equally good moves, none scores more itself.
-- The search picks the same move for either singer, given the same notes, cards, level and seed.
-
-The level:
-- A `level` line, even a wrong one, changes no note, hand, turn or points, and starts no song.
-- Only `level easy`, `level normal` or `level hard` leads to a change of level, so it lasts from song to
-  song. In a single game, the change is made at once.
-- In a match, a deal's level is fixed from its first note or hint until its second song is over, and by
-  nothing else. Every move of Echo's and every hint in those two songs goes by that level.
-- At any other time, the level in force is the one that you last asked for, or else the one that the
-  match began with. So a change that waits is in force as soon as the deal is over, and the next deal
-  starts at it, unless you ask for another. A request is dropped only once the last deal's level is fixed.
-- With no change waiting, the text that answers `level` alone names the level in force. With one, that
-  answer and the request's are made from the level in force, the waiting one and the next deal's first
-  song. Their wording is only tested.
-- Echo's moves and your hints are chosen by the same search, at the level in force and with the song's
-  seed.
-
-A match:
-- It has two songs for each deal. The first is the single game's deal for its seed, and the seeds count
-  up by one. Of matches of 1 to 9 deals, just those whose last seed would be too large are refused.
-- In a deal's two songs, each singer gets each hand once, in the same seat. Every song starts with empty
-  loops, and is played at the level in force and with its deal's seed.
-- If each of your moves is one that `hint` named during that turn, or would have named just then, the
-  match is a draw, whatever else you type.
-- A finished song never changes, and a singer's total never falls, whatever you type.
-- A singer leads exactly when the sum of their points over the songs is higher than the other's.
-- In the pause between songs, a blank line begins the very next song, with just Echo's first note if
-  Echo leads. Any other line leaves every song as it was. So no line there records a note of yours or
-  skips a song. That this pause follows every song but the last is only tested.
-- A line ends the match exactly when it's read as `quit` or leads to the last song's last note.
-
-The whole program, with its reading and its text included:
-- No option or line makes it crash, as long as memory and stack don't run out, and Stet's libraries do
-  what they claim. A line is held in memory whole, so an endless one does use it up.
-- Working out the answer to a line always comes to an end, Echo's search included.
+- **Notes stay.** Once it's recorded, a note sounds on exactly the beats that its step and loop dictate,
+  and is never erased or replaced.
+- **A beat scores for at most one singer.** It scores exactly when its three notes form a listed chord,
+  and the points go to the owner of the newest. Points are never taken away, and those won before the
+  finale and in it add up to the result.
+- **Turns are kept.** A move is accepted exactly when the song isn't over, the card is in your hand and
+  the step is free. Echo answers with one move, unless the song is over. No other line costs a turn.
+- **Echo plays its best.** It values a move by all that it wins in the rest of the song, which always
+  includes a whole cycle. Its move, like a hint's, is the best by minimax for the level in force.
+- **A deal has one level.** In a match, it's fixed from the deal's first note or hint until its second
+  song is over. A change that has to wait is in force after that. A request is turned away only once
+  the last deal's level is fixed.
+- **A match is fair.** Each singer gets each hand once, in the same seat. If you play to the end, and
+  each of your moves is that turn's hint, the match is a draw, whatever else you type.
+- **A match keeps its songs.** A finished song never changes, and the higher total leads. A line typed
+  between songs never records a note of yours or skips a song. A line only ends the game if it's `quit`,
+  or leads to the very last note.
+- **No option or line crashes the game,** as long as memory and stack don't run out, and Stet's
+  libraries do what they claim. Working out the answer to a line always comes to an end.
 
 ## What's only tested
-- The list of chords and their points, and that the seed shuffles the whole deck.
-- That the program plays one game or match from start to finish, and hands it each line that you type.
-- How long Echo thinks. The test allows a whole game 30 seconds, though no move takes much over 0.1.
-- That `--level`, `--seed`, `--lead` and `--match` reach the game, that `--match` takes just 1 to 9, and
-  that the levels look 1, 2 and 4 turns ahead.
-- That the seed settles Echo's remaining ties.
-- That a hint spells out its move as you'd type it, and that a hint and `try` show what the move really
-  wins.
-- The answers to a change of level that works at once, to one that comes too late and to a wrong one.
-- Reading commands, quitting and the exit codes.
-- All that's printed, including the board, the verdict and the sheet music. That covers the sheet's two
-  lines of totals, and that they match the announcements, the rows under the music and the verdict.
-- All that a match prints, too. That covers its headings, prompts and last line, that a finished song's
-  row is its verdict, and that the printed totals are the sums of the rows.
+- Tests check how your lines are read, that they and the options reach the game, and the exit codes.
+- They check what's printed, including the board, the hints, the sheet music and the standings, and
+  that the printed points add up.
+- They check the list of chords and their points, how far each level looks ahead, and that the seed
+  shuffles the deck and settles Echo's ties.
+- They check that a match pauses after every song but the last.
+- They check that Echo is quick enough to get through a whole song in 30 seconds.
+
+## Working on the code
+NOTES.md has the rules that a change has to keep. Check one with `stet prove --thorough`, and then
+`stet test --thorough --scripts`.
+
+The code is in src/. Start at duel.stet for the game's rules, rival.stet for Echo, session.stet for a
+song and matchplay.stet for a match. fairness.stet begins with a guide to the proof that hints draw.
